@@ -1,0 +1,72 @@
+// Announcements, authorizations, and the rule that says whether one backs the other (RFC 6811).
+import addr { Net }
+
+// A network's autonomous system number.
+pub type Asn = u32
+
+// A network as the parser gives it, with no bit set after the prefix. So equal blocks are `==`.
+pub type Block = Net where Net.new(it.first, it.prefix_length) == some(it)
+
+pub data Announcement { block: Block, origin: Asn }
+
+// Lets `origin` announce `block` and its subdivisions, down to a prefix length of `max_length`.
+pub data Authorization {
+  block: Block,
+  max_length: u8,
+  origin: Asn,
+  starts: Moment,
+  expires: Moment,
+}
+
+// The two middle cases are the ways of conflicting. `too_specific` means that the network is
+// authorized for these addresses, but only in larger blocks.
+pub type Status = valid | too_specific | wrong_origin | uncovered
+
+pub fn Status.is_conflicting(self) -> Bool { self is :too_specific | :wrong_origin }
+
+// Whether the authorization is in force, and has a say about this block.
+pub fn Authorization.covers(self, block: Block, at: Moment) -> Bool {
+  @starts <= at < @expires and @block.contains_net(block)
+}
+
+// An authorization for AS 0 says that nobody may announce its block (RFC 7607).
+fn Authorization.names(self, origin: Asn) -> Bool { @origin == origin and origin != 0 }
+
+pub fn Authorization.matches(self, route: Announcement, at: Moment) -> Bool {
+  @covers(route.block, at) and @names(route.origin) and route.block.prefix_length <= @max_length
+}
+
+pub fn status(route: Announcement, authorizations: [Authorization], at: Moment) -> Status {
+  // One match is enough, whatever the others say, and nothing else is.
+  claim (result is :valid) == any each in authorizations {
+    each.starts <= at < each.expires
+      and each.block.contains_net(route.block)
+      and route.block.prefix_length <= each.max_length
+      and each.origin == route.origin
+      and route.origin != 0
+  }
+
+  // Only an authorization that's in force and holds the whole block can count against it.
+  claim (result is :uncovered) == every each in authorizations {
+    not (each.starts <= at < each.expires and each.block.contains_net(route.block))
+  }
+
+  if authorizations.any(each => each.matches(route, at)) { return :valid }
+  if authorizations.any(each => each.covers(route.block, at) and each.names(route.origin)) {
+    return :too_specific
+  }
+
+  if authorizations.any(each => each.covers(route.block, at)) { :wrong_origin } else { :uncovered }
+}
+
+// Nobody can take a valid route's backing away by registering more authorizations.
+pub proof fn more_authorizations_never_hurt(
+  route: Announcement,
+  some_of_them: [Authorization],
+  all_of_them: [Authorization],
+  at: Moment,
+) {
+  require every each in some_of_them { all_of_them.has(each) }
+
+  claim if status(route, some_of_them, at) is :valid { status(route, all_of_them, at) is :valid }
+}

@@ -1,0 +1,31 @@
+// Short ways to write announcements and authorizations in tests.
+import addr
+import time
+import ./routes { Announcement, Asn, Authorization, Block }
+
+pub fn block(text: Str) -> Block { addr.parse_net(text) else panic("not a block") }
+
+// Day 0 is when a simulated machine's clock starts.
+pub fn day(number: Int) -> Moment {
+  (time.parse("2027-03-01T09:00:00Z") else panic("not a time")) + 24h * number
+}
+
+pub fn announced(text: Str, origin: Asn) -> Announcement {
+  Announcement { block: block(text), origin }
+}
+
+pub fn authorized(
+  text: Str,
+  max_length: u8,
+  origin: Asn,
+  starts: Int = -100,
+  expires: Int = 100,
+) -> Authorization {
+  Authorization {
+    block: block(text),
+    max_length,
+    origin,
+    starts: day(starts),
+    expires: day(expires),
+  }
+}
