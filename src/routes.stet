@@ -1,11 +1,8 @@
 // Announcements, authorizations, and the rule that says whether one backs the other (RFC 6811).
-import addr { Net }
+import ./blocks { Block }
 
 // A network's autonomous system number.
 pub type Asn = u32
-
-// A network as the parser gives it, with no bit set after the prefix. So equal blocks are `==`.
-pub type Block = Net where Net.new(it.first, it.prefix_length) == some(it)
 
 pub data Announcement { block: Block, origin: Asn }
 

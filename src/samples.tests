@@ -1,7 +1,8 @@
 // Short ways to write announcements and authorizations in tests.
 import addr
 import time
-import ./routes { Announcement, Asn, Authorization, Block }
+import ./blocks { Block }
+import ./routes { Announcement, Asn, Authorization }
 
 pub fn block(text: Str) -> Block { addr.parse_net(text) else panic("not a block") }
 

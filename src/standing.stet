@@ -1,5 +1,5 @@
 // How an announcement stands at one moment, and what would carry its traffic if it isn't valid.
-import ./routes { Announcement, Authorization, Status, status }
+import ./routes { Announcement, Asn, Authorization, Status, status }
 
 // A valid route needs no fallback, so it has none.
 pub data Standing { status: Status, fallback: Announcement? }
@@ -29,6 +29,14 @@ fn can_carry(
   other.block.contains_net(route.block) and status(other, authorizations, at) is :valid
 }
 
+spec fn is_no_worse(chosen: Announcement, other: Announcement, own: Asn) -> Bool {
+  if chosen.block.prefix_length != other.block.prefix_length {
+    return chosen.block.prefix_length > other.block.prefix_length
+  }
+
+  chosen.origin == own or (other.origin != own and chosen.origin <= other.origin)
+}
+
 pub fn standing(
   route: Announcement,
   announced: [Announcement],
@@ -37,6 +45,8 @@ pub fn standing(
 ) -> Standing {
   claim result.status == status(route, authorizations, at)
 
+  claim if result.status is :valid { result.fallback is none }
+
   // A fallback is really announced, holds the whole block, and is valid at that same moment.
   claim if result.fallback is some(chosen) {
     announced.has(chosen)
@@ -44,12 +54,12 @@ pub fn standing(
       and status(chosen, authorizations, at) is :valid
   }
 
-  // If any route could carry the traffic, there's a fallback, and it's at least as specific.
+  // If any route could carry the traffic, there's a fallback, and it's the best of them.
   claim every other in announced {
     if result.status is not :valid
         and other.block.contains_net(route.block)
         and status(other, authorizations, at) is :valid {
-      result.fallback is some(chosen) and chosen.block.prefix_length >= other.block.prefix_length
+      result.fallback is some(chosen) and is_no_worse(chosen, other, route.origin)
     }
   }
 

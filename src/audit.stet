@@ -1,0 +1,85 @@
+// Judges every announcement against the whole registry.
+part proofs/audit
+
+import ./blocks { Block, holding, sort_key }
+import ./forecast { Change, Period, changes }
+import ./routes { Announcement, Authorization, status }
+import ./standing { Standing, standing }
+
+pub data Finding { route: Announcement, now: Standing, changes: List<Change> }
+
+// Both listings, and their entries filed by block.
+type Index {
+  announced: [Announcement],
+  authorizations: [Authorization],
+  routes_by_block: Map<Block, List<Announcement>>,
+  authorizations_by_block: Map<Block, List<Authorization>>,
+}
+  claim files_routes(@routes_by_block, @announced)
+  claim files_authorizations(@authorizations_by_block, @authorizations)
+
+fn Index.new(announced: [Announcement], authorizations: [Authorization]) -> Index {
+  claim result.announced == announced, result.authorizations == authorizations
+
+  Index {
+    announced,
+    authorizations,
+    routes_by_block: announced.group_by(route => route.block),
+    authorizations_by_block: authorizations.group_by(each => each.block),
+  }
+}
+
+fn Index.judge(self, route: Announcement, period: Period) -> Finding {
+  claim result.route == route
+  claim is_right(result, @announced, @authorizations, period)
+
+  // Nothing has a say about a route, or can carry its traffic, unless it holds the whole block.
+  broader = holding(@routes_by_block, route.block)
+  covering = holding(@authorizations_by_block, route.block)
+  proof the_rest_is_irrelevant(route, broader, @announced, covering, @authorizations)
+  Finding {
+    route,
+    now: standing(route, broader, covering, period.now),
+    changes: changes(route, broader, covering, period),
+  }
+}
+
+// Returns a finding for each announcement, in order of address.
+pub fn audit(
+  announced: [Announcement],
+  authorizations: [Authorization],
+  period: Period,
+) -> List<Finding> {
+  claim is_permutation(result.map(finding => finding.route), announced)
+  claim every finding in result { is_right(finding, announced, authorizations, period) }
+
+  index = Index.new(announced, authorizations)
+  in_order = announced.sorted_by(route => (sort_key(route.block), route.origin))
+  findings = in_order.map(route => index.judge(route, period))
+  prove findings.map(finding => finding.route) == in_order
+  findings
+}
+
+// The finding agrees with the whole of both listings, at every moment of the period.
+spec fn is_right(
+  finding: Finding,
+  announced: [Announcement],
+  authorizations: [Authorization],
+  period: Period,
+) -> Bool {
+  route = finding.route
+  finding.now == standing(route, announced, authorizations, period.now)
+    and every change in finding.changes {
+      period.has(change.at)
+        and change.before == standing(route, announced, authorizations, change.at - 1us)
+        and change.after == standing(route, announced, authorizations, change.at)
+        and change.after != change.before
+    }
+    and every at: Moment {
+      if period.has(at)
+          and standing(route, announced, authorizations, at)
+            != standing(route, announced, authorizations, at - 1us) {
+        any change in finding.changes { change.at == at }
+      }
+    }
+}

@@ -1,0 +1,39 @@
+import ./model { World, last_day }
+import ./samples { announced, day }
+
+test "findings are in order of address, with IPv4 first" {
+  ordered: List<Announcement> = [
+    announced("9.0.0.0/8", 9),
+    announced("10.0.0.0/8", 2),
+    announced("10.0.0.0/8", 10),
+    announced("10.0.0.0/16", 1),
+    announced("::/0", 1),
+    announced("2001:db8::/128", 2),
+    announced("2001:db8::1/128", 1),
+  ]
+  findings = audit(ordered.reversed(), [], Period { now: day(0), until: day(1) })
+  expect findings.map(finding => finding.route) == ordered
+}
+
+test "the findings match the model on every day" (world: World) {
+  findings = audit(
+    world.routes.map(route => route.real()),
+    world.permits.map(permit => permit.real()),
+    Period { now: day(0), until: day(last_day) },
+  )
+  expect findings.size == world.routes.size
+
+  for route in world.routes {
+    days = List.filled_by(last_day + 1, number => {
+      Standing { status: world.status(route, number), fallback: world.fallback(route, number) }
+    })
+
+    var expected = Finding { route: route.real(), now: days[0], changes: [] }
+    for number in 1..=last_day {
+      change = Change { at: day(number), before: days[number - 1], after: days[number] }
+      if change.after != change.before { expected.changes.push(change) }
+    }
+
+    expect findings.has(expected)
+  }
+}

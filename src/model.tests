@@ -1,0 +1,55 @@
+// A slow model of the spec, in a world of eight addresses and a few days. It treats a block as the
+// set of its addresses, and shares no logic with the program.
+import ./routes { Announcement, Authorization, Status }
+import ./samples { announced, authorized }
+
+pub const last_day = 4
+
+type Depth = Int where 0 <= it <= 3
+type Address = Int where 0 <= it < 8
+type Origin = u32 where it <= 2
+type Day = Int where -1 <= it <= last_day + 1
+
+// The block of `8 >> depth` addresses that has `around` in it.
+pub data Span { around: Address, depth: Depth }
+pub data Route { span: Span, origin: Origin }
+pub data Permit { span: Span, max_depth: Depth, origin: Origin, starts: Day, expires: Day }
+pub data World { routes: List<Route>, permits: List<Permit> }
+
+pub fn Span.addresses(self) -> List<Int> {
+  size = 8 >> @depth
+  List.filled_by(size, i => @around / size * size + i)
+}
+
+fn Span.holds(self, other: Span) -> Bool { other.addresses().all(each => @addresses().has(each)) }
+
+fn Span.text(self) -> Text { "10.0.0.{@addresses()[0]}/{29 + @depth}" }
+
+pub fn Route.real(self) -> Announcement { announced(@span.text(), @origin) }
+
+pub fn Permit.real(self) -> Authorization {
+  authorized(@span.text(), u8(29 + @max_depth), @origin, @starts, @expires)
+}
+
+pub fn World.status(self, route: Route, day: Int) -> Status {
+  covering =
+    @permits.filter(each => each.starts <= day < each.expires and each.span.holds(route.span))
+  own = covering.filter(each => each.origin == route.origin and each.origin > 0)
+  if covering.is_empty() { return :uncovered }
+  if own.is_empty() { return :wrong_origin }
+  if own.all(each => each.max_depth < route.span.depth) { :too_specific } else { :valid }
+}
+
+pub fn World.fallback(self, route: Route, day: Int) -> Announcement? {
+  if @status(route, day) is :valid { return none }
+
+  for depth in reverse 0..=route.span.depth {
+    for origin in [route.origin, 1, 2] {
+      other = Route { span: Span { around: route.span.around, depth }, origin }
+      is_announced = @routes.any(each => each.real() == other.real())
+      if is_announced and @status(other, day) is :valid { return other.real() }
+    }
+  }
+
+  none
+}
