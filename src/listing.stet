@@ -1,0 +1,92 @@
+// A copy of a server's listing, and the rules for bringing it up to date from the change feed.
+import json { Json }
+
+pub type Serial = Int where it >= 0
+
+// Serials can only be compared within a session, which a server replaces if it loses its history.
+pub data Snapshot<T> { session: Text, serial: Serial, entries: List<T> }
+
+pub Snapshot<T: Json> is Json
+
+// One step from a state of the listing to the next. A renewal removes and adds in the same step.
+pub data Delta<T> { serial: Serial, removed: List<T>, added: List<T> }
+
+pub Delta<T: Json> is Json
+
+// Some of the feed. `latest` is the newest serial that the server has, on this page or not.
+pub data Page<T> { session: Text, latest: Serial, changes: List<Delta<T>> }
+
+pub Page<T: Json> is Json
+
+// The signs that the feed can't bring a copy up to date.
+pub type Gap =
+  | new_session
+  | went_back(have: Serial, latest: Serial)
+  | missing(after: Serial)
+  | removes_unknown(serial: Serial)
+
+Gap is Shown {
+  fn text(self) -> LogLine {
+    match self {
+      :new_session => "the feed is from another session"
+      :went_back(have, latest) => "the feed ends at serial {latest}, before {have}"
+      :missing(after) => "the change after serial {after} is missing"
+      :removes_unknown(serial) => "change {serial} removes an entry that isn't listed"
+    }
+  }
+}
+
+pub type Listing<T: Key> {
+  pub readonly session: Text,
+  pub readonly serial: Serial,
+  pub readonly entries: Set<T>,
+}
+
+pub fn Listing.new<T: Key + Copy + Owned>(snapshot: Snapshot<T>) -> Listing<T> {
+  claim result.session == snapshot.session, result.serial == snapshot.serial
+  claim every entry: T { result.entries.has(entry) == snapshot.entries.has(entry) }
+
+  Listing { session: snapshot.session, serial: snapshot.serial, entries: Set.of(snapshot.entries) }
+}
+
+fn Listing.apply<T: Key + Copy + Owned>(edit self, delta: Delta<T>) {
+  // Only the very next change is taken, and only if it fits what's listed.
+  claim succeeds
+    == (delta.serial == old @serial + 1
+      and every gone in delta.removed { (old @entries).has(gone) })
+  claim @session == old @session
+  claim if succeeds { @serial == delta.serial }
+  claim if succeeds {
+    every entry: T {
+      @entries.has(entry)
+        == (delta.added.has(entry) or ((old @entries).has(entry) and not delta.removed.has(entry)))
+    }
+  }
+
+  if delta.serial - 1 != @serial { fail Gap.missing(@serial) }
+  if not delta.removed.all(gone => @entries.has(gone)) { fail Gap.removes_unknown(delta.serial) }
+
+  for gone in delta.removed { @entries.swap_remove(gone) }
+  @entries.extend(delta.added)
+  @serial = delta.serial
+}
+
+// Applies the page that follows this copy's serial. After a failure, the copy has to be dropped.
+pub fn Listing.follow<T: Key + Copy + Owned>(edit self, page: Page<T>) {
+  // The page belongs to this copy's history, and skips no serial.
+  claim if succeeds { page.session == old @session and page.latest >= old @serial }
+  claim if succeeds {
+    every i, delta in page.changes { delta.serial == old @serial + i + 1 }
+  }
+
+  claim if succeeds { @serial == old @serial + page.changes.size }
+
+  // A feed can't say that there's more, and then give none of it.
+  claim if succeeds { @serial > old @serial or @serial == page.latest }
+
+  if page.session != @session { fail Gap.new_session }
+  if page.latest < @serial { fail Gap.went_back(@serial, page.latest) }
+  if page.changes.is_empty() and page.latest > @serial { fail Gap.missing(@serial) }
+
+  for delta in page.changes { @apply(delta) }
+}

@@ -1,0 +1,42 @@
+// Returns the entries after a copy of [1, 2] at serial 7 has followed one page.
+fn after_page(latest: Serial, changes: [Delta<Int>], session: Str = "a") -> List<Int> {
+  var listing = Listing.new(Snapshot<Int> { session: "a", serial: 7, entries: [1, 2, 1] })
+  listing.follow(Page { session, latest, changes })
+  listing.entries.keys().sorted()
+}
+
+fn delta(serial: Serial, removed: [Int] = [], added: [Int] = []) -> Delta<Int> {
+  Delta { serial, removed, added }
+}
+
+test "changes are applied in order" {
+  expect after_page(7, []) == [1, 2]
+  expect after_page(9, [delta(8, added: [3, 4]), delta(9, removed: [1, 3])]) == [2, 4]
+}
+
+test "a change removes before it adds, and a listing has each entry once" {
+  expect after_page(8, [delta(8, removed: [1, 1], added: [1, 2])]) == [1, 2]
+}
+
+test "a serial that's skipped, repeated or out of order is a gap" {
+  expect after_page(9, [delta(9)]) fails Gap.missing(7)
+  expect after_page(10, [delta(8), delta(10)]) fails Gap.missing(8)
+  expect after_page(9, [delta(8), delta(8), delta(9)]) fails Gap.missing(8)
+  expect after_page(9, [delta(9), delta(8)]) fails Gap.missing(7)
+}
+
+test "a feed that holds back its newest changes has a gap" {
+  expect after_page(8, []) fails Gap.missing(7)
+}
+
+test "a feed from another history is a gap, even if its serials fit" {
+  expect after_page(8, [delta(8)], session: "b") fails Gap.new_session
+  expect after_page(6, []) fails Gap.went_back(7, 6)
+  expect after_page(8, [delta(8, removed: [3])]) fails Gap.removes_unknown(8)
+}
+
+test "nothing follows the largest serial" {
+  var listing = Listing.new(Snapshot<Int> { session: "a", serial: Int.max_value(), entries: [] })
+  page = Page { session: "a", latest: Int.max_value(), changes: [delta(0)] }
+  expect listing.follow(page) fails Gap.missing(_)
+}
