@@ -4,6 +4,10 @@ import addr { Net }
 // A network as the parser gives it, with no bit set after the prefix. So equal blocks are `==`.
 pub type Block = Net where Net.new(it.first, it.prefix_length) == some(it)
 
+pub fn address_bits(block: Block) -> Int {
+  if block.first is :v4(_) { 32 } else { 128 }
+}
+
 // Returns the block with a prefix of this length that holds `block`.
 fn widened(block: Block, length: Int) -> Block {
   require 0 <= length <= block.prefix_length

@@ -66,7 +66,15 @@ fn Listing.apply<T: Key + Copy + Owned>(edit self, delta: Delta<T>) {
   if delta.serial - 1 != @serial { fail Gap.missing(@serial) }
   if not delta.removed.all(gone => @entries.has(gone)) { fail Gap.removes_unknown(delta.serial) }
 
-  for gone in delta.removed { @entries.swap_remove(gone) }
+  spec before = @entries
+  for at, gone in delta.removed {
+    invariant every entry: T {
+      @entries.has(entry) == (before.has(entry) and not delta.removed[..at].has(entry))
+    }
+
+    @entries.swap_remove(gone)
+  }
+
   @entries.extend(delta.added)
   @serial = delta.serial
 }

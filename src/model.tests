@@ -13,7 +13,10 @@ type Day = Int where -1 <= it <= last_day + 1
 // The block of `8 >> depth` addresses that has `around` in it.
 pub data Span { around: Address, depth: Depth }
 pub data Route { span: Span, origin: Origin }
+
 pub data Permit { span: Span, max_depth: Depth, origin: Origin, starts: Day, expires: Day }
+  where max_depth >= span.depth
+
 pub data World { routes: List<Route>, permits: List<Permit> }
 
 pub fn Span.addresses(self) -> List<Int> {

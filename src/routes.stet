@@ -1,19 +1,22 @@
 // Announcements, authorizations, and the rule that says whether one backs the other (RFC 6811).
-import ./blocks { Block }
+import json { Json }
+import ./blocks { Block, address_bits }
 
 // A network's autonomous system number.
 pub type Asn = u32
 
-pub data Announcement { block: Block, origin: Asn }
+pub data Announcement is Json { block: Block, origin: Asn }
 
 // Lets `origin` announce `block` and its subdivisions, down to a prefix length of `max_length`.
-pub data Authorization {
+pub data Authorization is Json {
   block: Block,
   max_length: u8,
   origin: Asn,
   starts: Moment,
   expires: Moment,
 }
+  where block.prefix_length <= max_length <= address_bits(block),
+    "max_length must be from the block's prefix length to 32, or to 128 for IPv6"
 
 // The two middle cases are the ways of conflicting. `too_specific` means that the network is
 // authorized for these addresses, but only in larger blocks.

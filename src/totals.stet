@@ -3,7 +3,7 @@ part proofs/totals
 
 import big { Nat }
 import ./audit { Finding }
-import ./blocks { Block, sort_key }
+import ./blocks { Block, address_bits, sort_key }
 
 // IPv4 and IPv6 are counted apart, since one IPv6 block would dwarf all of IPv4.
 pub data Addresses { v4: Nat, v6: Nat }
@@ -61,11 +61,7 @@ fn outermost(blocks: [Block]) -> List<Block> {
   kept
 }
 
-fn free_bits(block: Block) -> Int {
-  claim result + block.prefix_length == if block.first is :v4(_) { 32 } else { 128 }
-
-  (if block.first is :v4(_) { 32 } else { 128 }) - Int(block.prefix_length)
-}
+fn free_bits(block: Block) -> Int { address_bits(block) - block.prefix_length }
 
 spec fn block_size(block: Block) -> Int { big.power(2, free_bits(block)) }
 

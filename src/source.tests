@@ -1,0 +1,97 @@
+fn snapshot(serial: Serial, entries: [Int], session: Str = "a") -> Text {
+  json.encode(Snapshot<Int> { session, serial, entries })
+}
+
+// Each change adds its own serial to the listing.
+fn page(latest: Serial, serials: [Serial], session: Str = "a") -> Text {
+  changes = serials.map(serial => listing.Delta<Int> { serial, removed: [], added: [serial] })
+  json.encode(Page<Int> { session, latest, changes })
+}
+
+// Reads from a server that gives these replies in turn, and expects all of them to be asked for.
+// A reply that's just a number is a status. Returns the entries or the error.
+fn read_from<T: Json + Key + Copy + Owned + Shown>(replies: [Text]) -> Text {
+  var http = web.FakeHttp {
+    replies: replies.map(reply => {
+      if reply.to_int() is some(status) { web.reply(u16(status)) } else { web.reply(200, reply) }
+    }),
+  }
+
+  source = Source.new("registry", "https://registry.example", 1s) catch _ { panic("a bad URL") }
+  var outcome = ""
+  with Http = edit http {
+    outcome = "{source.read<T>().entries}" catch e { "{e.message}" }
+  }
+
+  expect http.sent.size == replies.size
+  outcome
+}
+
+test "the feed is read a page at a time" {
+  expect read_from<Int>([snapshot(1, [1]), page(4, [2, 3]), page(4, [4])]) == "[1, 2, 3, 4]"
+}
+
+test "a feed that keeps growing is read as far as it went at first" {
+  expect read_from<Int>([snapshot(1, [1]), page(3, [2]), page(9, [3])]) == "[1, 2, 3]"
+}
+
+test "after a gap, nothing is kept from before the reload" {
+  gap: Text = each(page(5, [4, 5]), page(5, []), page(5, [3], session: "b"), page(2, []), "410")
+  replies = [snapshot(1, [99]), page(5, [2]), gap, snapshot(4, [4]), page(5, [5])]
+  expect read_from<Int>(replies) == "[4, 5]"
+}
+
+test "a new session may start again from a lower serial" {
+  replies = [snapshot(8, [8]), page(1, [], "b"), snapshot(1, [1], "b"), page(1, [], "b")]
+  expect read_from<Int>(replies) == "[1]"
+}
+
+test "a reload that's behind what the feed has already mentioned isn't trusted" {
+  stale: List<Text> = [snapshot(1, [1]), page(1, [])]
+  replies = [snapshot(1, [1]), page(3, [3])] + stale + [snapshot(3, [3]), page(3, [])]
+  expect read_from<Int>(replies) == "[3]"
+}
+
+test "a gap that outlasts three reloads is an error" {
+  attempt: List<Text> = [snapshot(1, [1]), page(3, [3])]
+  expect read_from<Int>(attempt + attempt + attempt + attempt)
+    == "the registry still has a gap after 3 reloads: the change after serial 1 is missing"
+}
+
+test "a call that fails is tried three times" {
+  expect read_from<Int>(["503", "500", snapshot(1, [1]), page(1, [])]) == "[1]"
+  expect read_from<Int>([snapshot(1, [1]), "503", "503", "503"]).starts_with("can't read")
+}
+
+test "a feed that's missing or unreadable isn't taken for an empty one" {
+  reply: Text = each("404", "204", `{}`, `{"session":"a","latest":1}`, `{"session":"a","lat`)
+  expect read_from<Int>([snapshot(1, [1]), reply]).starts_with("can't read")
+}
+
+const good_entry = `{"block":"10.0.0.0/16","max_length":24,"origin":1,"starts":"2027-01-01T00:00:00Z","expires":"2028-01-01T00:00:00+02:00"}`
+
+test "one malformed entry spoils the listing, since skipping it could change a verdict" {
+  (good, bad) = each(
+    ("10.0.0.0/16", "10.0.0.1/16"),
+    ("10.0.0.0/16", "10.0.0.0/33"),
+    (":24", ":15"),
+    (":24", ":33"),
+    ("max_length", "maxLength"),
+    (":1,", ":-1,"),
+    (":1,", ":4294967296,"),
+    ("2028-01-01", "2028-02-30"),
+  )
+  before = `{"session":"a","serial":1,"entries":[`
+  expect read_from<Authorization>(["{before}{good_entry}]\}", page(1, [])]).starts_with("[")
+  expect read_from<Authorization>(["{before}{good_entry.replace(good, bad)}]\}"])
+    .starts_with("can't read")
+}
+
+test "two spellings of a block are one entry" {
+  listed = `{"session":"a","serial":1,"entries":[{"block":"2001:DB8:0::/32","origin":1}]}`
+  withdrawal = `{"serial":2,"removed":[{"block":"2001:db8::/32","origin":1}],"added":[]}`
+  expect read_from<Announcement>([
+    listed,
+    `{"session":"a","latest":2,"changes":[` + withdrawal + "]\}",
+  ]) == "[]"
+}
