@@ -8,6 +8,11 @@ import ./standing { Standing, standing }
 
 pub data Finding { route: Announcement, now: Standing, changes: List<Change> }
 
+// A route that's uncovered and stays so has no backing to lose, and routers still accept it.
+pub fn Finding.needs_attention(self) -> Bool {
+  @now.status.is_conflicting() or @changes.any(change => change.after.status is not :valid)
+}
+
 // Both listings, and their entries filed by block.
 type Index {
   announced: [Announcement],
@@ -61,7 +66,7 @@ pub fn audit(
 }
 
 // The finding agrees with the whole of both listings, at every moment of the period.
-spec fn is_right(
+pub spec fn is_right(
   finding: Finding,
   announced: [Announcement],
   authorizations: [Authorization],
@@ -82,4 +87,26 @@ spec fn is_right(
         any change in finding.changes { change.at == at }
       }
     }
+}
+
+// A route that needs no attention never conflicts in the period, and stays valid if it is now.
+pub proof fn silence_is_safe(
+  finding: Finding,
+  announced: [Announcement],
+  authorizations: [Authorization],
+  period: Period,
+  at: Moment,
+) {
+  require is_right(finding, announced, authorizations, period), not finding.needs_attention()
+  require period.now <= at <= period.until
+  decreases (at - period.now).micros()
+
+  claim status(finding.route, authorizations, at) is :valid | :uncovered
+  claim if status(finding.route, authorizations, period.now) is :valid {
+    status(finding.route, authorizations, at) is :valid
+  }
+
+  if at > period.now {
+    silence_is_safe(finding, announced, authorizations, period, at - 1us)
+  }
 }
