@@ -1,0 +1,77 @@
+"""A collector and a registry on the loopback address, for the demo and the test scripts."""
+import contextlib
+import datetime
+import gzip
+import http.server
+import json
+import threading
+import urllib.parse
+
+START = datetime.datetime.now(datetime.timezone.utc).replace(microsecond=0)
+
+
+def day(number):
+    return (START + datetime.timedelta(days=number)).strftime("%Y-%m-%dT%H:%M:%SZ")
+
+
+def announcement(block, origin):
+    return {"block": block, "origin": origin}
+
+
+def authorization(block, max_length, origin, starts=-100, expires=300):
+    return {"block": block, "max_length": max_length, "origin": origin,
+            "starts": day(starts), "expires": day(expires)}
+
+
+class Listing:
+    """Serves `snapshots`, each a serial and its entries, in turn, and then repeats the last."""
+
+    def __init__(self, snapshots, changes=()):
+        self.snapshots = list(snapshots)
+        self.changes = list(changes)
+        self.latest = max([serial for serial, _ in snapshots] + [each["serial"] for each in changes])
+
+    def snapshot(self):
+        serial, entries = self.snapshots.pop(0) if len(self.snapshots) > 1 else self.snapshots[0]
+        return {"session": "demo", "serial": serial, "entries": entries}
+
+    def page(self, after):
+        changes = [each for each in self.changes if each["serial"] > after][:1000]
+        return {"session": "demo", "latest": self.latest, "changes": changes}
+
+
+@contextlib.contextmanager
+def serve(collector, registry, compress=False, dropped_bytes=0):
+    """Runs both servers, and yields the options that point the command at them.
+
+    A response has no length, and ends when the connection closes. `dropped_bytes` cuts it short.
+    """
+    listings = {"collector": collector, "registry": registry}
+
+    class Handler(http.server.BaseHTTPRequestHandler):
+        def do_GET(self):
+            url = urllib.parse.urlsplit(self.path)
+            _, name, resource = url.path.split("/")
+            if resource == "snapshot":
+                reply = listings[name].snapshot()
+            else:
+                reply = listings[name].page(int(urllib.parse.parse_qs(url.query)["after"][0]))
+
+            body = json.dumps(reply).encode()
+            self.send_response(200)
+            if compress:
+                body = gzip.compress(body, 1)
+                self.send_header("Content-Encoding", "gzip")
+            self.end_headers()
+            self.wfile.write(body[:len(body) - dropped_bytes])
+
+        def log_message(self, *_):
+            pass
+
+    with http.server.ThreadingHTTPServer(("127.0.0.1", 0), Handler) as server:
+        threading.Thread(target=server.serve_forever, daemon=True).start()
+        base = f"http://127.0.0.1:{server.server_port}"
+        try:
+            yield ["--collector", f"{base}/collector", "--registry", f"{base}/registry"]
+        finally:
+            server.shutdown()
