@@ -33,7 +33,7 @@ pub fn Authorization.covers(self, block: Block, at: Moment) -> Bool {
 fn Authorization.names(self, origin: Asn) -> Bool { @origin == origin and origin != 0 }
 
 pub fn Authorization.matches(self, route: Announcement, at: Moment) -> Bool {
-  @covers(route.block, at) and @names(route.origin) and route.block.prefix_length <= @max_length
+  @names(route.origin) and route.block.prefix_length <= @max_length and @covers(route.block, at)
 }
 
 pub fn status(route: Announcement, authorizations: [Authorization], at: Moment) -> Status {
@@ -52,7 +52,7 @@ pub fn status(route: Announcement, authorizations: [Authorization], at: Moment) 
   }
 
   if authorizations.any(each => each.matches(route, at)) { return :valid }
-  if authorizations.any(each => each.covers(route.block, at) and each.names(route.origin)) {
+  if authorizations.any(each => each.names(route.origin) and each.covers(route.block, at)) {
     return :too_specific
   }
 

@@ -1,0 +1,50 @@
+#!/usr/bin/env python3
+# Runs the built command, $PROGRAM, on a million routes, which is about the size of the Internet's
+# table, and on one block that's crowded with authorizations.
+import os
+import pathlib
+import subprocess
+import sys
+
+sys.dont_write_bytecode = True
+sys.path.insert(0, str(pathlib.Path(__file__).resolve().parent.parent / "demo"))
+from servers import Listing, announcement, authorization, serve
+
+
+def totals(collector, registry):
+    with serve(collector, registry) as options:
+        command = [os.environ["PROGRAM"], *options]
+        result = subprocess.run(command, capture_output=True, text=True, timeout=240)
+    assert (result.returncode, result.stderr) == (1, ""), result.stderr
+    rows = result.stdout.replace(",", "").splitlines()[-6:]
+    return [[int(word) for word in row.split("  ", 1)[1].split()] for row in rows]
+
+
+# Each site announces an IPv4 /23, both of its /24s, and an IPv6 /48. The /23 and the first /24 are
+# authorized, and at every tenth site the /23's authorization expires in the period.
+sites = 250_000
+routes, authorizations = [], []
+for site in range(sites):
+    network, third, origin = f"{1 + (site >> 15)}.{site >> 7 & 255}", site % 128 * 2, site + 1
+    whole, low, high = f"{network}.{third}.0/23", f"{network}.{third}.0/24", f"{network}.{third + 1}.0/24"
+    v6 = f"2001:{site >> 16:x}:{site & 0xffff:x}::/48"
+    routes += [announcement(block, origin) for block in (whole, low, high, v6)]
+    authorizations.append(authorization(whole, 23, origin, expires=300 if site % 10 else 10))
+    authorizations.append(authorization(low, 24, origin))
+
+# The last 20,000 authorizations come by the feed.
+feed = [{"serial": serial, "removed": [], "added": [each]}
+        for serial, each in enumerate(authorizations[-20_000:], 1)]
+assert totals(Listing([(0, routes)]), Listing([(0, authorizations[:-20_000])], feed)) == [
+    [4 * sites, 512 * sites, sites << 80],
+    [2 * sites, 512 * sites, 0],
+    [sites, 256 * sites, 0],
+    [sites, 0, sites << 80],
+    [0, sites << 80],
+    [256 * sites // 10, 0],
+]
+
+# 500 other networks are authorized for the block, and each expires at a different time.
+routes = [announcement(f"10.1.{third}.0/24", 1) for third in range(256)]
+crowd = [authorization("10.0.0.0/8", 24, 2 + i, expires=1 + i / 20) for i in range(500)]
+assert totals(Listing([(0, routes)]), Listing([(0, crowd)]))[2] == [256, 65536, 0]
