@@ -61,16 +61,12 @@ fn outermost(blocks: [Block]) -> List<Block> {
   kept
 }
 
-fn free_bits(block: Block) -> Int { address_bits(block) - block.prefix_length }
-
-spec fn block_size(block: Block) -> Int { big.power(2, free_bits(block)) }
-
 spec fn ipv4_size(block: Block) -> Int {
-  if block.first is :v4(_) { block_size(block) } else { 0 }
+  if block.first is :v4(_) { big.power(2, 32 - block.prefix_length) } else { 0 }
 }
 
 spec fn ipv6_size(block: Block) -> Int {
-  if block.first is :v4(_) { 0 } else { block_size(block) }
+  if block.first is :v6(_, _) { big.power(2, 128 - block.prefix_length) } else { 0 }
 }
 
 // The size of ::/0 takes 129 bits.
@@ -90,9 +86,10 @@ fn count_addresses(blocks: [Block]) -> Addresses {
     invariant v4.value() == separate[..at].sum(done => ipv4_size(done))
     invariant v6.value() == separate[..at].sum(done => ipv6_size(done))
 
+    size = power_of_two(address_bits(block) - block.prefix_length)
     match block.first {
-      :v4(_) => v4 = v4.add(power_of_two(free_bits(block)))
-      :v6(_, _) => v6 = v6.add(power_of_two(free_bits(block)))
+      :v4(_) => v4 = v4.add(size)
+      :v6(_, _) => v6 = v6.add(size)
     }
   }
 
