@@ -49,8 +49,6 @@ pub fn changes(
           != standing(route, announced, authorizations, at - 1us) {
       any change in result { change.at == at }
     }
-  } by {
-    steady_between_events(route, announced, authorizations, at)
   }
 
   claim every i in 1..result.size { result[i - 1].at <= result[i].at }
@@ -70,6 +68,18 @@ pub fn changes(
     before = standing(route, announced, authorizations, at - 1us)
     after = standing(route, announced, authorizations, at)
     if after != before { found.push(Change { at, before, after }) }
+  }
+
+  prove every at: Moment {
+    if period.has(at)
+        and standing(route, announced, authorizations, at)
+          != standing(route, announced, authorizations, at - 1us) {
+      any change in found { change.at == at }
+    }
+  } by {
+    steady_between_events(route, announced, authorizations, at)
+    prove any each in authorizations { each.starts == at or each.expires == at }
+    prove moments.has(at)
   }
 
   found.sort_by(change => change.at)
