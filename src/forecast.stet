@@ -78,7 +78,6 @@ pub fn changes(
     }
   } by {
     steady_between_events(route, announced, authorizations, at)
-    prove any each in authorizations { each.starts == at or each.expires == at }
     prove moments.has(at)
   }
 

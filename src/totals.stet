@@ -46,7 +46,6 @@ fn outermost(blocks: [Block]) -> List<Block> {
     }
 
     if kept.last() is some(last) {
-      prove sort_key(last) <= sort_key(block)
       proof inside_or_after(last, block)
       prove every each in kept {
         if lies_before(each, last) and lies_before(last, block) { lies_before(each, block) }
