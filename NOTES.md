@@ -2,15 +2,16 @@
 
 ## Open questions about the spec
 - **What do the two servers speak?** The spec names no protocol. This program uses a small one in
-  JSON, with a snapshot and a feed of numbered changes.
+  JSON, with a snapshot and a feed of numbered changes, which README.md gives. It sends no
+  credentials.
 - **Is "invalid" the same as "conflicting"?** It's taken to be: some authorization covers the block,
   and none matches. An announcement that nothing covers is uncovered, and not invalid (RFC 6811).
 - **Does the same block from another network count as a "broader" route?** It does here, since it
   would carry the traffic too. The report says when the traffic would go to another network.
 - **Does an address count under two statuses?** Each total counts it once. But an address in a valid
   /16 and a conflicting /24 is in both of those totals, so they can add up to more than the whole.
-- **What if the gap is still there after a reload?** The command tries a few more times, and then
-  fails with no report.
+- **What if the gap is still there after a reload?** The command reloads three times, waiting
+  0, 2 and 4 s, and then fails with no report.
 
 ## Rules that must always hold
 1. One matching authorization makes my announcement valid, however many others disagree, and
@@ -23,3 +24,29 @@
    valid at that time. If there is such a route, I'm told.
 5. No total counts an address twice, or leaves one out.
 6. If a server fails or sends nonsense, I get an error, and never a report made from part of the data.
+
+## Other rules
+- An authorization is in force from `starts`, up to but not at `expires`, by this machine's clock. One
+  that expires before it starts is never in force.
+- The period ends exactly `--days` times 24 hours from now, and includes that moment.
+- The forecast supposes that the same routes stay announced, and that the registry adds nothing.
+- An authorization for AS 0 covers its block, and matches no announcement.
+- IPv4 and IPv6 never cover each other, even as mapped addresses, and are totaled apart.
+- A conflict is "too specific" if the network is authorized for those addresses in larger blocks
+  only. Otherwise it's "wrong origin".
+- Among fallbacks for the same block, the announcement's own network wins, and then the lowest number.
+- Gaining, losing or switching a fallback is reported as a change, even if the status stays the same.
+- An uncovered route is never a fallback, though most routers accept one. Nor are more specific
+  routes, though the totals of addresses with no valid route do take them into account.
+- "Losing every valid route" counts the addresses that have a valid route now, and have none at some
+  moment of the period.
+- The collector is read before the registry. Each feed is read at least as far as its first page's
+  `latest`, and as far as any serial that the session mentioned before a reload.
+- A gap is a serial that's skipped, repeated or held back, a new session, a feed that's behind what
+  we've seen, a 410, or the removal of an entry that isn't listed. Adding one that's listed is not.
+- A gap in the collector's feed is treated as one in the registry's. Each reload is noted on standard
+  error.
+- One malformed entry fails the run, such as a block with bits set after its prefix, or a `max_length`
+  that's shorter than the block's prefix or longer than an address.
+- A call that gets no answer, or a 429, 500, 502, 503 or 504, is tried three times in all. Redirects
+  aren't followed, and nothing is saved between runs.
