@@ -41,7 +41,7 @@
 - "Losing every valid route" counts the addresses that have a valid route now, and have none at some
   moment of the period.
 - The collector is read before the registry. Each feed is read at least as far as its first page's
-  `latest`, and as far as any serial that the session mentioned before a reload.
+  `latest`, and as far as any snapshot or `latest` that the session gave before a reload.
 - A gap is a serial that's skipped, repeated or held back, a new session, a feed that's behind what
   we've seen, a 410, or the removal of an entry that isn't listed. Adding one that's listed is not.
 - A gap in the collector's feed is treated as one in the registry's. Each reload is noted on standard
