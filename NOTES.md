@@ -46,7 +46,7 @@
   we've seen, a 410, or the removal of an entry that isn't listed. Adding one that's listed is not.
 - A gap in the collector's feed is treated as one in the registry's. Each reload is noted on standard
   error.
-- One malformed entry fails the run, such as a block with bits set after its prefix, or a `max_length`
-  that's shorter than the block's prefix or longer than an address.
+- One malformed entry fails the run, such as a block with no length or with bits set after its prefix,
+  or a `max_length` that's shorter than the block's prefix or longer than an address.
 - A call that gets no answer, or a 429, 500, 502, 503 or 504, is tried three times in all. Redirects
   aren't followed, and nothing is saved between runs.

@@ -1,35 +1,60 @@
 // Address blocks, and finding the ones that hold a block without looking at all the others.
 import addr { Net }
 
-// A network as the parser gives it, with no bit set after the prefix. So equal blocks are `==`.
-pub type Block = Net where Net.new(it.first, it.prefix_length) == some(it)
+// A network with no bit set after its prefix. So equal blocks are `==`.
+pub type Block { pub readonly net: Net } where Net.new(net.first, net.prefix_length) == some(net)
+
+pub Block is Shown {
+  fn text(self) -> Text { "{@net}" }
+}
+
+pub Block is FromText {
+  misfit = "must be an address and a prefix length, with no bits set after the prefix"
+
+  fn read(text: Str) -> Block? {
+    claim if result is not none { text.has('/') }
+
+    // `parse_net` would take a bare address for a /32 or a /128.
+    if not text.has('/') { return none }
+
+    Block { net: try addr.parse_net(text) }
+  }
+}
+
+pub fn Block.prefix_length(self) -> Int { @net.prefix_length }
+
+// Whether every address of `other` is in this block.
+pub fn Block.contains(self, other: Block) -> Bool { @net.contains_net(other.net) }
+
+pub fn Block.overlaps(self, other: Block) -> Bool { @net.overlaps(other.net) }
 
 pub fn address_bits(block: Block) -> Int {
-  if block.first is :v4(_) { 32 } else { 128 }
+  if block.net.first is :v4(_) { 32 } else { 128 }
 }
 
 // Returns the block with a prefix of this length that holds `block`.
 fn widened(block: Block, length: Int) -> Block {
-  require 0 <= length <= block.prefix_length
+  require 0 <= length <= block.prefix_length()
 
-  Net.new(block.first, length) else panic("a shorter prefix is always in range")
+  net = Net.new(block.net.first, length) else panic("a shorter prefix is always in range")
+  Block { net }
 }
 
 // Returns every block that holds this one, from /0 down to the block itself.
 pub fn holders(block: Block) -> List<Block> {
-  claim every other: Block { result.has(other) == other.contains_net(block) }
+  claim every other: Block { result.has(other) == other.contains(block) }
 
-  List.filled_by(Int(block.prefix_length) + 1, length => widened(block, length))
+  List.filled_by(block.prefix_length() + 1, length => widened(block, length))
 }
 
 // Returns the items that are filed under `block` or a broader one.
 pub fn holding<T: Copy + Equal>(by_block: Map<Block, List<T>>, block: Block) -> List<T> {
   claim every item in result {
-    any holder, items in by_block { holder.contains_net(block) and items.has(item) }
+    any holder, items in by_block { holder.contains(block) and items.has(item) }
   }
 
   claim every holder, items in by_block {
-    if holder.contains_net(block) {
+    if holder.contains(block) {
       every item in items { result.has(item) }
     }
   }
@@ -51,8 +76,8 @@ pub fn holding<T: Copy + Equal>(by_block: Map<Block, List<T>>, block: Block) -> 
 
 // Orders blocks by address, with IPv4 first, and a block before its subdivisions.
 pub fn sort_key(block: Block) -> (Int, u64, u64, Int) {
-  match block.first {
-    :v4(address) => (4, 0, address, block.prefix_length)
-    :v6(high, low) => (6, high, low, block.prefix_length)
+  match block.net.first {
+    :v4(address) => (4, 0, address, block.prefix_length())
+    :v6(high, low) => (6, high, low, block.prefix_length())
   }
 }

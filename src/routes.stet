@@ -15,7 +15,7 @@ pub data Authorization is Json {
   starts: Moment,
   expires: Moment,
 }
-  where block.prefix_length <= max_length <= address_bits(block),
+  where block.prefix_length() <= max_length <= address_bits(block),
     "max_length must be from the block's prefix length to 32, or to 128 for IPv6"
 
 // The two middle cases are the ways of conflicting. `too_specific` means that the network is
@@ -26,29 +26,29 @@ pub fn Status.is_conflicting(self) -> Bool { self is :too_specific | :wrong_orig
 
 // Whether the authorization is in force, and has a say about this block.
 pub fn Authorization.covers(self, block: Block, at: Moment) -> Bool {
-  @starts <= at < @expires and @block.contains_net(block)
+  @starts <= at < @expires and @block.contains(block)
 }
 
 // An authorization for AS 0 says that nobody may announce its block (RFC 7607).
 fn Authorization.names(self, origin: Asn) -> Bool { @origin == origin and origin != 0 }
 
 pub fn Authorization.matches(self, route: Announcement, at: Moment) -> Bool {
-  @names(route.origin) and route.block.prefix_length <= @max_length and @covers(route.block, at)
+  @names(route.origin) and route.block.prefix_length() <= @max_length and @covers(route.block, at)
 }
 
 pub fn status(route: Announcement, authorizations: [Authorization], at: Moment) -> Status {
   // One match is enough, whatever the others say, and nothing else is.
   claim (result is :valid) == any each in authorizations {
     each.starts <= at < each.expires
-      and each.block.contains_net(route.block)
-      and route.block.prefix_length <= each.max_length
+      and each.block.contains(route.block)
+      and route.block.prefix_length() <= each.max_length
       and each.origin == route.origin
       and route.origin != 0
   }
 
   // Only an authorization that's in force and holds the whole block can count against it.
   claim (result is :uncovered) == every each in authorizations {
-    not (each.starts <= at < each.expires and each.block.contains_net(route.block))
+    not (each.starts <= at < each.expires and each.block.contains(route.block))
   }
 
   if authorizations.any(each => each.matches(route, at)) { return :valid }

@@ -1,10 +1,9 @@
 // Short ways to write announcements and authorizations in tests.
-import addr
 import time
 import ./blocks { Block }
 import ./routes { Announcement, Asn, Authorization }
 
-pub fn block(text: Str) -> Block { addr.parse_net(text) else panic("not a block") }
+pub fn block(text: Str) -> Block { Block.read(text) else panic("not a block") }
 
 // Day 0 is when a simulated machine's clock starts.
 pub fn day(number: Int) -> Moment {

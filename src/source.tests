@@ -74,6 +74,7 @@ test "one malformed entry spoils the listing, since skipping it could change a v
   (good, bad) = each(
     ("10.0.0.0/16", "10.0.0.1/16"),
     ("10.0.0.0/16", "10.0.0.0/33"),
+    (`/16","max_length":24`, `","max_length":32`),
     (":24", ":15"),
     (":24", ":33"),
     ("max_length", "maxLength"),
@@ -85,6 +86,26 @@ test "one malformed entry spoils the listing, since skipping it could change a v
   expect read_from<Authorization>(["{before}{good_entry}]\}", page(1, [])]).starts_with("[")
   expect read_from<Authorization>(["{before}{good_entry.replace(good, bad)}]\}"])
     .starts_with("can't read")
+}
+
+fn announcing(block: Str) -> Text {
+  `{"session":"a","serial":1,"entries":[{"origin":1,"block":` + json.quote(block) + "\}]\}"
+}
+
+test "a block has to give its length, even if it's a single address" {
+  (address, length) = each(("10.0.0.0", 32), ("2001:db8::", 128))
+  expect read_from<Announcement>([announcing("{address}/{length}"), page(1, [])])
+    .contains("{address}/{length}")
+  expect read_from<Announcement>([announcing("{address}{each("", "/")}")])
+    .contains("must be an address and a prefix length")
+}
+
+test "a change can't leave out a block's length either" {
+  entry = `[{"block":"10.0.0.0","origin":1}]`
+  (removed, added) = each((entry, "[]"), ("[]", entry))
+  change = `{"serial":2,"removed":` + removed + `,"added":` + added + "\}"
+  feed = `{"session":"a","latest":2,"changes":[` + change + "]\}"
+  expect read_from<Announcement>([announcing("10.0.0.0/32"), feed]).starts_with("can't read")
 }
 
 test "two spellings of a block are one entry" {

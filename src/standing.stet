@@ -17,7 +17,7 @@ fn fallback(
 ) -> Announcement? {
   announced
     .filter(other => can_carry(other, route, authorizations, at))
-    .min_by(other => (-Int(other.block.prefix_length), other.origin != route.origin, other.origin))
+    .min_by(other => (-other.block.prefix_length(), other.origin != route.origin, other.origin))
 }
 
 fn can_carry(
@@ -26,12 +26,12 @@ fn can_carry(
   authorizations: [Authorization],
   at: Moment,
 ) -> Bool {
-  other.block.contains_net(route.block) and status(other, authorizations, at) is :valid
+  other.block.contains(route.block) and status(other, authorizations, at) is :valid
 }
 
 spec fn is_no_worse(chosen: Announcement, other: Announcement, own: Asn) -> Bool {
-  if chosen.block.prefix_length != other.block.prefix_length {
-    return chosen.block.prefix_length > other.block.prefix_length
+  if chosen.block.prefix_length() != other.block.prefix_length() {
+    return chosen.block.prefix_length() > other.block.prefix_length()
   }
 
   chosen.origin == own or (other.origin != own and chosen.origin <= other.origin)
@@ -50,14 +50,14 @@ pub fn standing(
   // A fallback is really announced, holds the whole block, and is valid at that same moment.
   claim if result.fallback is some(chosen) {
     announced.has(chosen)
-      and chosen.block.contains_net(route.block)
+      and chosen.block.contains(route.block)
       and status(chosen, authorizations, at) is :valid
   }
 
   // If any route could carry the traffic, there's a fallback, and it's the best of them.
   claim every other in announced {
     if result.status is not :valid
-        and other.block.contains_net(route.block)
+        and other.block.contains(route.block)
         and status(other, authorizations, at) is :valid {
       result.fallback is some(chosen) and is_no_worse(chosen, other, route.origin)
     }

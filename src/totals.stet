@@ -25,7 +25,7 @@ pub data Totals {
 fn outermost(blocks: [Block]) -> List<Block> {
   claim every kept in result { blocks.has(kept) }
   claim every block in blocks {
-    any kept in result { kept.contains_net(block) }
+    any kept in result { kept.contains(block) }
   }
 
   claim every i in 0..result.size {
@@ -38,7 +38,7 @@ fn outermost(blocks: [Block]) -> List<Block> {
   for at, block in in_order {
     invariant every each in kept { in_order[..at].has(each) }
     invariant every done in in_order[..at] {
-      any each in kept { each.contains_net(done) }
+      any each in kept { each.contains(done) }
     }
 
     invariant every i in 0..kept.size {
@@ -54,18 +54,18 @@ fn outermost(blocks: [Block]) -> List<Block> {
       }
     }
 
-    if not (kept.last() is some(last) and last.contains_net(block)) { kept.push(block) }
+    if not (kept.last() is some(last) and last.contains(block)) { kept.push(block) }
   }
 
   kept
 }
 
 spec fn ipv4_size(block: Block) -> Int {
-  if block.first is :v4(_) { big.power(2, 32 - block.prefix_length) } else { 0 }
+  if block.net.first is :v4(_) { big.power(2, 32 - block.prefix_length()) } else { 0 }
 }
 
 spec fn ipv6_size(block: Block) -> Int {
-  if block.first is :v6(_, _) { big.power(2, 128 - block.prefix_length) } else { 0 }
+  if block.net.first is :v6(_, _) { big.power(2, 128 - block.prefix_length()) } else { 0 }
 }
 
 // The size of ::/0 takes 129 bits.
@@ -85,8 +85,8 @@ fn count_addresses(blocks: [Block]) -> Addresses {
     invariant v4.value() == separate[..at].sum(done => ipv4_size(done))
     invariant v6.value() == separate[..at].sum(done => ipv6_size(done))
 
-    size = power_of_two(address_bits(block) - block.prefix_length)
-    match block.first {
+    size = power_of_two(address_bits(block) - block.prefix_length())
+    match block.net.first {
       :v4(_) => v4 = v4.add(size)
       :v6(_, _) => v6 = v6.add(size)
     }

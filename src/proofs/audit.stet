@@ -21,13 +21,13 @@ spec fn files_authorizations(
 
 spec fn are_the_covering(covering: [Authorization], all: [Authorization], block: Block) -> Bool {
   every each in covering { all.has(each) } and every each in all {
-    if each.block.contains_net(block) { covering.has(each) }
+    if each.block.contains(block) { covering.has(each) }
   }
 }
 
 spec fn are_the_broader(broader: [Announcement], all: [Announcement], block: Block) -> Bool {
   every other in broader { all.has(other) } and every other in all {
-    if other.block.contains_net(block) { broader.has(other) }
+    if other.block.contains(block) { broader.has(other) }
   }
 }
 
@@ -81,23 +81,23 @@ proof fn same_status(
   authorizations: [Authorization],
   at: Moment,
 ) {
-  require are_the_covering(covering, authorizations, block), other.block.contains_net(block)
+  require are_the_covering(covering, authorizations, block), other.block.contains(block)
 
   claim status(other, covering, at) == status(other, authorizations, at)
 
   prove every each in authorizations {
-    if each.block.contains_net(other.block) { covering.has(each) }
+    if each.block.contains(other.block) { covering.has(each) }
   } by {
     holding_is_transitive(each.block, other.block, block)
   }
 }
 
 proof fn holding_is_transitive(outer: Block, middle: Block, inner: Block) {
-  claim if outer.contains_net(middle) and middle.contains_net(inner) { outer.contains_net(inner) }
+  claim if outer.contains(middle) and middle.contains(inner) { outer.contains(inner) }
 }
 
 proof fn one_holder_of_each_length(first: Block, second: Block, inner: Block) {
-  require first.contains_net(inner), second.contains_net(inner)
+  require first.contains(inner), second.contains(inner)
 
-  claim if first.prefix_length == second.prefix_length { first == second }
+  claim if first.prefix_length() == second.prefix_length() { first == second }
 }

@@ -8,7 +8,7 @@ spec fn lies_before(first: Block, second: Block) -> Bool {
 proof fn inside_or_after(first: Block, second: Block) {
   require sort_key(first) <= sort_key(second)
 
-  claim first.contains_net(second) or lies_before(first, second)
+  claim first.contains(second) or lies_before(first, second)
 }
 
 proof fn before_is_transitive(first: Block, second: Block, third: Block) {
