@@ -12,6 +12,9 @@
   /16 and a conflicting /24 is in both of those totals, so they can add up to more than the whole.
 - **What if the gap is still there after a reload?** The command reloads three times, waiting
   0, 2 and 4 s, and then fails with no report.
+- **Which of two sessions is the newer?** Their names don't say. The one that first came up later in
+  the run is taken to have replaced the other. If a server's copies answer from the new session and
+  then from the old one, the run may fail, or report from the old one if all of a reload comes from it.
 
 ## Rules that must always hold
 1. One matching authorization makes my announcement valid, however many others disagree, and
@@ -41,9 +44,11 @@
 - "Losing every valid route" counts the addresses that have a valid route now, and have none at some
   moment of the period.
 - The collector is read before the registry. Each feed is read at least as far as its first page's
-  `latest`, and as far as any snapshot or `latest` that the session gave before a reload.
-- A gap is a serial that's skipped, repeated or held back, a new session, a feed that's behind what
-  we've seen, a 410, or the removal of an entry that isn't listed. Adding one that's listed is not.
+  `latest`, and as far as any snapshot, `latest` or change that the session gave before a reload.
+  After a 410, it's read at least one change past the serial that was asked about.
+- A gap is a serial that's skipped, repeated or held back, a new session or one that's been replaced,
+  a feed that's behind what we've seen, a 410, or the removal of an entry that isn't listed. Adding
+  one that's listed is not.
 - A gap in the collector's feed is treated as one in the registry's. Each reload is noted on standard
   error.
 - One malformed entry fails the run, such as a block with no length or with bits set after its prefix,

@@ -21,6 +21,7 @@ pub Page<T: Json> is Json
 // The signs that the feed can't bring a copy up to date.
 pub type Gap =
   | new_session
+  | old_session
   | went_back(have: Serial, latest: Serial)
   | missing(after: Serial)
   | removes_unknown(serial: Serial)
@@ -29,6 +30,7 @@ Gap is Shown {
   fn text(self) -> LogLine {
     match self {
       :new_session => "the feed is from another session"
+      :old_session => "the snapshot is from a session that has been replaced"
       :went_back(have, latest) => "the feed ends at serial {latest}, before {have}"
       :missing(after) => "the change after serial {after} is missing"
       :removes_unknown(serial) => "change {serial} removes an entry that isn't listed"

@@ -6,6 +6,7 @@ import system
 import tasks
 import web
 import ./listing { Gap, Listing, Page, Serial, Snapshot }
+import ./newest { Newest }
 import ./routes { Announcement, Authorization }
 
 const max_reloads = 3
@@ -34,51 +35,56 @@ fn Source.get<R: Json + Owned>(self, path: Url) -> R {
   @api.request(path, call).parse_json<R>()
 }
 
-// A feed answers 410 once it has dropped the changes that were asked for.
-fn Source.page_after<T: Json + Owned>(self, serial: Serial) -> Page<T> {
-  @get<Page<T>>("/changes?after={serial}") catch e {
-    if e.source is :peer and e.code == "410" { fail Gap.missing(serial) }
-
-    fail e
-  }
+fn Source.snapshot<T: Json + Key + Copy + Owned>(self, edit newest: Newest) -> Listing<T> {
+  loaded = Listing.new(@get<Snapshot<T>>("/snapshot"))
+  newest.note(loaded.session, loaded.serial)
+  loaded
 }
 
-// The highest serial that the server has mentioned in each session. It outlasts a reload, so that a
-// copy of the server that lags behind can't hide changes that we know of.
-type Newest { by_session: Map<Text, Serial> = Map() }
+fn Source.next_page<T: Json + Key + Owned>(
+  self,
+  loaded: Listing<T>,
+  edit newest: Newest,
+) -> Page<T> {
+  page = @get<Page<T>>("/changes?after={loaded.serial}") catch e {
+    if not (e.source is :peer and e.code == "410") { fail e }
 
-fn Newest.note(edit self, session: Str, serial: Serial) {
-  edit known = @by_session.get_or_insert(session, serial)
-  known = max(known, serial)
+    // The feed has dropped the changes that were asked for, so there was at least one.
+    dropped = loaded.serial.checked_add(1) else fail e
+    newest.note(loaded.session, dropped)
+    fail Gap.missing(loaded.serial)
+  }
+
+  newest.note_page(page)
+  page
 }
 
 // Loads the snapshot and follows the feed, or fails at the first gap.
 fn Source.load<T: Json + Key + Copy + Owned>(self, edit newest: Newest) -> Listing<T> {
-  // The copy isn't behind any serial that came up in an earlier load.
-  claim if succeeds and (old newest).by_session.get(result.session) is some(known) {
-    result.serial >= known
-  }
+  // The copy isn't behind anything that came up in an earlier load.
+  claim if succeeds { not (old newest).is_ahead_of(result.session, result.serial) }
 
-  var loaded = Listing.new(@get<Snapshot<T>>("/snapshot"))
-  newest.note(loaded.session, loaded.serial)
-  var page = @page_after<T>(loaded.serial)
-  newest.note(page.session, page.latest)
+  var loaded = @snapshot<T>(edit newest)
+  var page = @next_page(loaded, edit newest)
+  loaded.follow(page)
 
   // The goal is fixed here, or a busy feed could keep us reading forever.
-  goal = newest.by_session[loaded.session]
-  loop {
-    loaded.follow(page)
-    if loaded.serial >= goal { return loaded }
+  goal = newest.goal(loaded.session)
+  while loaded.serial < goal {
+    invariant not (old newest).is_ahead_of(loaded.session, goal)
+
     if page.latest < goal { fail Gap.went_back(goal, page.latest) }
 
-    page = @page_after<T>(loaded.serial)
-    newest.note(page.session, page.latest)
+    page = @next_page(loaded, edit newest)
+    loaded.follow(page)
   }
+
+  loaded
 }
 
 // Returns the server's entries, reloading them whenever the feed has a gap.
 fn Source.read<T: Json + Key + Copy + Owned>(self) -> Current<T> fails Unavailable {
-  var newest = Newest {}, reloads = 0
+  var newest = Newest.new(), reloads = 0
   loop {
     loaded = @load<T>(edit newest) catch failure {
       gap = match failure {

@@ -36,8 +36,14 @@ test "a feed that keeps growing is read as far as it went at first" {
 }
 
 test "after a gap, nothing is kept from before the reload" {
-  gap: Text = each(page(5, [4, 5]), page(5, []), page(5, [3], session: "b"), page(2, []), "410")
-  replies = [snapshot(1, [99]), page(5, [2]), gap, snapshot(4, [4]), page(5, [5])]
+  session = each("a", "b")
+  gap: Text = if session == "b" {
+    page(5, [3], session)
+  } else {
+    each(page(5, [4, 5]), page(5, []), page(2, []), "410")
+  }
+
+  replies = [snapshot(1, [99]), page(5, [2]), gap, snapshot(4, [4], session), page(5, [5], session)]
   expect read_from<Int>(replies) == "[4, 5]"
 }
 
@@ -50,6 +56,47 @@ test "a reload that's behind what the feed has already mentioned isn't trusted" 
   stale: List<Text> = [snapshot(1, [1]), page(1, [])]
   replies = [snapshot(1, [1]), page(3, [3])] + stale + [snapshot(3, [3]), page(3, [])]
   expect read_from<Int>(replies) == "[3]"
+}
+
+test "the listing that showed a gap isn't trusted when a reload gives it again" {
+  (gap, session) = each(("410", "a"), ("{page(1, [3])}", "a"), ("{page(1, [], "b")}", "b"))
+  first: List<Text> = [snapshot(1, [1]), gap]
+  stale: List<Text> = [snapshot(1, [1]), page(1, [])]
+  fresh: List<Text> = [snapshot(3, [3], session), page(3, [], session)]
+  expect read_from<Int>(first + stale + fresh) == "[3]"
+  expect read_from<Int>(first + stale + stale + stale).contains("still has a gap after 3 reloads")
+}
+
+test "after a 410, one more change is enough" {
+  expect read_from<Int>([snapshot(1, [1]), "410", snapshot(1, [1]), page(2, [2])]) == "[1, 2]"
+}
+
+test "a 410 for the largest serial is nonsense, since no change can follow it" {
+  expect read_from<Int>([snapshot(Int.max_value(), [1]), "410"]).starts_with("can't read")
+}
+
+test "a session that's been replaced isn't trusted again, however far it goes" {
+  replies: List<Text> = [
+    snapshot(1, [1]),
+    page(1, [], "b"),
+    snapshot(8, [8]),
+    page(9, [9]),
+    snapshot(1, [2], "b"),
+    page(1, [], "b"),
+  ]
+  expect read_from<Int>(replies) == "[2]"
+}
+
+test "a reload has to reach a serial that only a later page mentioned" {
+  first: List<Text> = [snapshot(1, [1]), page(3, [2]), page(5, [])]
+  expect read_from<Int>(first + [snapshot(4, [4]), page(4, []), snapshot(5, [5]), page(5, [])])
+    == "[5]"
+}
+
+test "a reload has to reach a serial that only a snapshot mentioned" {
+  first: List<Text> = [snapshot(5, [5]), page(4, [])]
+  expect read_from<Int>(first + [snapshot(4, [4]), page(4, []), snapshot(4, [4]), page(5, [5])])
+    == "[4, 5]"
 }
 
 test "a gap that outlasts three reloads is an error" {
