@@ -8,6 +8,18 @@ pub type Newest {
   live_session: Text = "",
 }
 
+// Whether the session is known to have reached this serial.
+pub spec fn Newest.knows(self, session: Str, serial: Int) -> Bool {
+  @by_session.get(session) is some(known) and known >= serial
+}
+
+pub spec fn Newest.knows_page<T>(self, page: Page<T>) -> Bool {
+  @knows(page.session, page.latest)
+    and every change in page.changes { @knows(page.session, change.serial) }
+}
+
+pub spec fn Newest.is_live(self, session: Str) -> Bool { session == @live_session }
+
 // Whether a copy that has got this far is known to have missed something.
 pub spec fn Newest.is_ahead_of(self, session: Str, serial: Int) -> Bool {
   @by_session.get(session) is some(known) and (serial < known or session != @live_session)
@@ -25,7 +37,8 @@ pub spec fn Newest.remembers(self, earlier: Newest) -> Bool {
 pub fn Newest.new() -> Newest { Newest {} }
 
 pub fn Newest.note(edit self, session: Str, serial: Serial) {
-  claim @remembers(old self)
+  claim @knows(session, serial), @remembers(old self)
+  claim if not (old self).knows(session, 0) { @is_live(session) }
 
   if not @by_session.has(session) { @live_session = session }
 
@@ -35,7 +48,8 @@ pub fn Newest.note(edit self, session: Str, serial: Serial) {
 
 // A change on the page exists, even if the page's `latest` says that it doesn't.
 pub fn Newest.note_page<T>(edit self, page: Page<T>) {
-  claim @remembers(old self)
+  claim @knows_page(page), @remembers(old self)
+  claim if not (old self).knows(page.session, 0) { @is_live(page.session) }
 
   @note(page.session, page.latest)
   for change in page.changes { @note(page.session, change.serial) }

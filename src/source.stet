@@ -36,6 +36,9 @@ fn Source.get<R: Json + Owned>(self, path: Url) -> R {
 }
 
 fn Source.snapshot<T: Json + Key + Copy + Owned>(self, edit newest: Newest) -> Listing<T> {
+  // A session that hasn't come up before replaces the others.
+  claim if succeeds and not (old newest).knows(result.session, 0) { newest.is_live(result.session) }
+
   loaded = Listing.new(@get<Snapshot<T>>("/snapshot"))
   newest.note(loaded.session, loaded.serial)
   loaded
@@ -46,6 +49,16 @@ fn Source.next_page<T: Json + Key + Owned>(
   loaded: Listing<T>,
   edit newest: Newest,
 ) -> Page<T> {
+  claim if succeeds and not (old newest).knows(result.session, 0) { newest.is_live(result.session) }
+
+  // A 410 is never taken for a page, and shows that there's been another change.
+  claim every Source.get<Page<T>>(_, _) failed e {
+    fails
+      and if e.source is :peer and e.code == "410" and loaded.serial < Int.max_value() {
+        fails Gap and newest.knows(loaded.session, loaded.serial + 1)
+      }
+  }
+
   page = @get<Page<T>>("/changes?after={loaded.serial}") catch e {
     if not (e.source is :peer and e.code == "410") { fail e }
 
@@ -63,6 +76,24 @@ fn Source.next_page<T: Json + Key + Owned>(
 fn Source.load<T: Json + Key + Copy + Owned>(self, edit newest: Newest) -> Listing<T> {
   // The copy isn't behind anything that came up in an earlier load.
   claim if succeeds { not (old newest).is_ahead_of(result.session, result.serial) }
+
+  // It has reached the end of the feed, as some page of this load gave it.
+  claim if succeeds {
+    any Source.get<Page<T>>(_, _) returned page {
+      page.session == result.session and page.latest <= result.serial
+    }
+  }
+
+  // No failed call and no gap is passed over.
+  claim if succeeds { Source.get never failed and Listing.follow never failed }
+
+  // Whether or not it meets a gap, the next load will know all that this one was told.
+  claim newest.remembers(old newest)
+  claim every Source.get<Snapshot<T>>(_, _) returned snapshot {
+    newest.knows(snapshot.session, snapshot.serial)
+  }
+
+  claim every Source.get<Page<T>>(_, _) returned page { newest.knows_page(page) }
 
   var loaded = @snapshot<T>(edit newest)
   var page = @next_page(loaded, edit newest)
@@ -84,6 +115,23 @@ fn Source.load<T: Json + Key + Copy + Owned>(self, edit newest: Newest) -> Listi
 
 // Returns the server's entries, reloading them whenever the feed has a gap.
 fn Source.read<T: Json + Key + Copy + Owned>(self) -> Current<T> fails Unavailable {
+  // The entries are those of the last load, which ran to its end.
+  claim if succeeds {
+    last Source.load<T>(_, _) returned whole
+      and result.entries == whole.entries.keys()
+      and result.serial == whole.serial
+  }
+
+  // If a page didn't fit, a new snapshot has been loaded since.
+  claim if succeeds {
+    after Listing.follow failed Gap { Listing.new called }
+  }
+
+  // Each load is given all that the server said in the loads before it.
+  claim before Source.load<T>(_, newest) {
+    every Source.load<T>(_, earlier) failed _ { newest.remembers(earlier) }
+  }
+
   var newest = Newest.new(), reloads = 0
   loop {
     loaded = @load<T>(edit newest) catch failure {
@@ -113,16 +161,4 @@ fn Source.read<T: Json + Key + Copy + Owned>(self) -> Current<T> fails Unavailab
 
 pub fn Source.announcements(self) -> Current<Announcement> { @read<Announcement>() }
 
-pub fn Source.authorizations(self) -> Current<Authorization> {
-  // The entries are those of the last load, which ran to its end.
-  claim if succeeds {
-    last Source.load<Authorization>(_, _) returned whole and result.entries == whole.entries.keys()
-  }
-
-  // If a page didn't fit, a new snapshot has been loaded since.
-  claim if succeeds {
-    after Listing.follow failed Gap { Listing.new called }
-  }
-
-  @read<Authorization>()
-}
+pub fn Source.authorizations(self) -> Current<Authorization> { @read<Authorization>() }
