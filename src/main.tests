@@ -47,10 +47,23 @@ fn FakeListing.respond<T: Json + Copy + Owned + Equal>(
   FakeResponse { body: json.encode(Page { session: "a", latest: @changes.size, changes }) }
 }
 
-shared type Servers { collector: FakeListing<Announcement>, registry: FakeListing<Authorization> }
+shared type Servers {
+  collector: FakeListing<Announcement>,
+  registry: FakeListing<Authorization>,
+  requests: List<PeerRequest> = [],
+  redirect: Int? = none,  // the status that sends the next request back to the same place
+}
 
 Servers is Peers {
   fn respond(edit self, request: PeerRequest) -> FakeResponse {
+    // A cache between us and the server could answer a reload with the listing that had the gap.
+    expect request.header("cache-control") == "no-cache"
+
+    @requests.push(request)
+    if @redirect.take() is some(status) {
+      return FakeResponse { status, headers: [("location", "/snapshot")] }
+    }
+
     if request.peer == "collector" {
       @collector.respond(request)
     } else {
@@ -164,12 +177,31 @@ test "while the registry has a gap, nothing is called invalid" {
   })
 }
 
+test "the reloads wait 0, 2 and 4 s for the server to publish a newer snapshot" {
+  with_servers(() => {
+    Peers.registry.lost = 1
+    Peers.registry.republishes = false
+    expect gave_up(routewatch())
+
+    loads = Peers.requests.filter(it => it.peer == "registry" and it.route is ["GET", "snapshot"])
+    expect loads.map(load => (load.at - loads[0].at).seconds()) == [0, 0, 2, 6]
+  })
+}
+
 test "a server that fails gives an error and no report" {
   with_servers(() => {
     name = each("collector", "registry")
     set_peer(name, each(:down, :stall, :drop, :status(500), :status(404), :status(410)))
     run = routewatch()
     expect gave_up(run) and run.stderr.contains("routewatch: can't read the {name}")
+  })
+}
+
+test "a redirect isn't followed" {
+  with_servers(() => {
+    Peers.redirect = each(301, 302, 307, 308)
+    expect gave_up(routewatch())
+    expect Peers.requests.size == 1
   })
 }
 

@@ -110,6 +110,12 @@ test "a call that fails is tried three times" {
   expect read_from<Int>([snapshot(1, [1]), "503", "503", "503"]).starts_with("can't read")
 }
 
+test "only a status that may pass is tried again" {
+  expect read_from<Int>([each("429", "500", "502", "503", "504"), snapshot(1, [1]), page(1, [])])
+    == "[1]"
+  expect read_from<Int>([each("400", "403", "410", "501")]).starts_with("can't read")
+}
+
 test "a feed that's missing or unreadable isn't taken for an empty one" {
   reply: Text = each("404", "204", `{}`, `{"session":"a","latest":1}`, `{"session":"a","lat`)
   expect read_from<Int>([snapshot(1, [1]), reply]).starts_with("can't read")
