@@ -110,3 +110,52 @@ pub proof fn silence_is_safe(
     silence_is_safe(finding, announced, authorizations, period, at - 1us)
   }
 }
+
+// The route conflicts at this moment, or has just stopped being valid.
+spec fn is_in_trouble(route: Announcement, authorizations: [Authorization], at: Moment) -> Bool {
+  match status(route, authorizations, at) {
+    :too_specific | :wrong_origin => true
+    :uncovered => status(route, authorizations, at - 1us) is :valid
+    :valid => false
+  }
+}
+
+// There's no false alarm, and no trouble without one.
+pub proof fn attention_means_trouble(
+  finding: Finding,
+  announced: [Announcement],
+  authorizations: [Authorization],
+  period: Period,
+) {
+  require is_right(finding, announced, authorizations, period)
+
+  claim finding.needs_attention()
+    == (status(finding.route, authorizations, period.now) is :too_specific | :wrong_origin
+      or any at: Moment {
+        period.has(at) and is_in_trouble(finding.route, authorizations, at)
+      })
+
+  if finding.needs_attention() {
+    prove every change in finding.changes {
+      if change.after.status is :uncovered {
+        change.after.fallback is none and (change.before.status is not :uncovered)
+      }
+    } by {
+      uncovered_has_no_fallback(finding.route, announced, authorizations, change.at)
+      uncovered_has_no_fallback(finding.route, announced, authorizations, change.at - 1us)
+    }
+
+    prove every change in finding.changes {
+      if change.after.status is not :valid {
+        is_in_trouble(finding.route, authorizations, change.at)
+          or is_in_trouble(finding.route, authorizations, change.at - 1us)
+      }
+    }
+  } else {
+    prove every at: Moment {
+      if period.has(at) { not is_in_trouble(finding.route, authorizations, at) }
+    } by {
+      silence_is_safe(finding, announced, authorizations, period, at)
+    }
+  }
+}

@@ -1,5 +1,5 @@
 import ./model { World, last_day }
-import ./samples { announced, day }
+import ./samples { announced, authorized, day }
 
 test "findings are in order of address, with IPv4 first" {
   ordered: List<Announcement> = [
@@ -13,6 +13,25 @@ test "findings are in order of address, with IPv4 first" {
   ]
   findings = audit(ordered.reversed(), [], Period { now: day(0), until: day(1) })
   expect findings.map(finding => finding.route) == ordered
+}
+
+fn needs_attention_with(registry: [Authorization]) -> Bool {
+  findings = audit([announced("10.1.0.0/16", 1)], registry, Period { now: day(0), until: day(30) })
+  findings[0].needs_attention()
+}
+
+test "a route that's uncovered, or only becomes valid, needs no attention" {
+  expect not needs_attention_with([])
+  expect not needs_attention_with([authorized("10.1.0.0/16", 16, 1, starts: 5)])
+}
+
+test "a route needs attention if it conflicts at any time, or loses a backing that it has yet to get" {
+  own = authorized("10.1.0.0/16", 16, 1, starts: 5)
+  expect needs_attention_with([
+    own,
+    authorized("10.0.0.0/8", 8, each(u32(1), 2), starts: each(0, 4)),
+  ])
+  expect needs_attention_with([Authorization { ..own, expires: day(6) }])
 }
 
 test "the findings match the model on every day" (world: World) {

@@ -149,6 +149,16 @@ test "an expiry in the period needs attention" {
   })
 }
 
+test "a route that only becomes valid is reported, and needs no attention" {
+  with_servers(() => {
+    Peers.collector.first.push(announced("192.0.2.0/24", 4))
+    Peers.registry.first.push(authorized("192.0.2.0/24", 24, 4, starts: 5))
+    run = routewatch()
+    expect run.exit_code == 0
+    expect run.stdout.contains("2027-03-06T09:00:00Z  192.0.2.0/24  AS4  uncovered -> valid")
+  })
+}
+
 test "a gap anywhere in the registry's feed is mended by a reload" {
   with_servers(() => {
     lost = each(1..=3)

@@ -51,6 +51,16 @@ pub fn status(route: Announcement, authorizations: [Authorization], at: Moment) 
     not (each.starts <= at < each.expires and each.block.contains(route.block))
   }
 
+  // A conflict is too specific if only the size is wrong in one of the network's authorizations.
+  claim if result is :too_specific | :wrong_origin {
+    (result is :too_specific) == any each in authorizations {
+      each.starts <= at < each.expires
+        and each.block.contains(route.block)
+        and each.origin == route.origin
+        and route.origin != 0
+    }
+  }
+
   if authorizations.any(each => each.matches(route, at)) { return :valid }
   if authorizations.any(each => each.names(route.origin) and each.covers(route.block, at)) {
     return :too_specific

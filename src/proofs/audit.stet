@@ -101,3 +101,23 @@ proof fn one_holder_of_each_length(first: Block, second: Block, inner: Block) {
 
   claim if first.prefix_length() == second.prefix_length() { first == second }
 }
+
+// The authorization that made a broader route valid would cover this one too.
+proof fn uncovered_has_no_fallback(
+  route: Announcement,
+  announced: [Announcement],
+  authorizations: [Authorization],
+  at: Moment,
+) {
+  claim if status(route, authorizations, at) is :uncovered {
+    standing(route, announced, authorizations, at).fallback is none
+  }
+
+  if standing(route, announced, authorizations, at).fallback is some(other) {
+    prove every each in authorizations {
+      if each.block.contains(other.block) { each.block.contains(route.block) }
+    } by {
+      holding_is_transitive(each.block, other.block, route.block)
+    }
+  }
+}
