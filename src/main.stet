@@ -34,6 +34,29 @@ fn source_at(name: LogLine, address: cli.Setting, timeout: Duration) -> Source {
 
 // Prints the report, and returns whether any route needs attention.
 fn run(options: Options) -> Bool {
+  // The collector has been read to its end before the registry is asked anything.
+  claim before Source.authorizations(_) { Source.announcements returned _ }
+
+  // What's judged is the whole of both listings, by the clock as it was once they'd been read.
+  claim before audit(routes, authorizations, period) {
+    last Source.announcements(_) returned announced
+      and routes == announced.entries
+      and last Source.authorizations(_) returned authorized
+      and authorizations == authorized.entries
+      and after Source.authorizations(_) returned _ { Clock.now returned period.now }
+  }
+
+  // Nothing is printed until then, and the answer is that of the findings that were reported.
+  claim before io.write_stdout(_) { audit returned _ }
+  claim before report(reported, _) {
+    last audit(_, _, _) returned findings and reported == findings
+  }
+
+  claim if succeeds {
+    last audit(_, _, _) returned findings
+      and result == any finding in findings { finding.needs_attention() }
+  }
+
   collector = source_at("collector", options.collector, options.timeout)
   registry = source_at("registry", options.registry, options.timeout)
 

@@ -6,7 +6,7 @@ import server/scenarios {
 }
 import ./listing { Delta, Page, Snapshot }
 import ./routes { Announcement, Authorization }
-import ./samples { announced, authorized }
+import ./samples { announced, authorized, day }
 
 with scenarios
 
@@ -136,6 +136,27 @@ fn gave_up(run: CommandResult) -> Bool { run.exit_code == 3 and run.stdout.is_em
 test "both listings are caught up before anything is judged" {
   with_servers(() => {
     expect routewatch() == CommandResult { stdout: "As of 2027-03-01T09:00:00Z {all_is_well}" }
+  })
+}
+
+test "the collector is read to its end before the registry is asked anything" {
+  with_servers(() => {
+    Peers.collector.lost = 2
+    expect says_all_is_well(routewatch())
+
+    var asked = Peers.requests.map(request => request.peer)
+    asked.dedup()
+    expect asked == ["collector", "registry"]
+  })
+}
+
+test "an authorization that starts while the listings are being read is in force" {
+  with_servers(() => {
+    // Until it starts, the route conflicts with the /16. The registry's four replies take 40 s.
+    late = Authorization { ..authorized("10.1.2.0/24", 24, 2), starts: day(0) + 35s }
+    Peers.registry.changes[0].added = [late]
+    set_peer("registry", :slow(10s))
+    expect routewatch() == CommandResult { stdout: "As of 2027-03-01T09:00:40Z {all_is_well}" }
   })
 }
 
