@@ -1,5 +1,8 @@
 // Address blocks, and finding the ones that hold a block without looking at all the others.
+part proofs/blocks
+
 import addr { Net }
+import big
 
 // A network with no bit set after its prefix. So equal blocks are `==`.
 pub type Block { pub readonly net: Net } where Net.new(net.first, net.prefix_length) == some(net)
@@ -80,4 +83,29 @@ pub fn sort_key(block: Block) -> (Int, u64, u64, Int) {
     :v4(address) => (4, 0, address, block.prefix_length())
     :v6(high, low) => (6, high, low, block.prefix_length())
   }
+}
+
+// ## Blocks as ranges of numbers, for claims
+
+pub type Family = v4 | v6
+
+pub spec fn Family.bits(self) -> Int {
+  if self is :v4 { 32 } else { 128 }
+}
+
+pub spec fn Block.family(self) -> Family {
+  if @net.first is :v4(_) { :v4 } else { :v6 }
+}
+
+pub spec fn Block.start(self) -> Int {
+  match @net.first {
+    :v4(address) => address
+    :v6(high, low) => Int(high) * (1 << 64) + low
+  }
+}
+
+pub spec fn Block.size(self) -> Int { big.power(2, @family().bits() - @net.prefix_length) }
+
+pub spec fn Block.has(self, family: Family, address: Int) -> Bool {
+  family == @family() and @start() <= address < @start() + @size()
 }

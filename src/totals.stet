@@ -3,7 +3,9 @@ part proofs/totals
 
 import big { Nat }
 import ./audit { Finding }
-import ./blocks { Block, address_bits, sort_key }
+import ./blocks {
+  Block, Family, address_bits, all_or_none, fits_its_family, overlapping_is_nesting, sort_key,
+}
 
 // IPv4 and IPv6 are counted apart, since one IPv6 block would dwarf all of IPv4.
 pub data Addresses { v4: Nat, v6: Nat }
@@ -19,6 +21,17 @@ pub data Totals {
   without_valid_route: Addresses,
   // Addresses that a valid route holds now, and that none will at some moment of the period.
   losing_valid_route: Addresses,
+}
+
+spec fn Addresses.of(self, family: Family) -> Int {
+  if family is :v4 { @v4.value() } else { @v6.value() }
+}
+
+// Every address of the family, once each. A total is right if it's a count of some of these.
+spec fn all_addresses(family: Family) -> [Int] { range_list(0, big.power(2, family.bits())) }
+
+spec fn any_has(blocks: [Block], family: Family, address: Int) -> Bool {
+  any block in blocks { block.has(family, address) }
 }
 
 // Returns blocks that hold the same addresses, and don't overlap.
@@ -78,6 +91,13 @@ fn power_of_two(exponent: Size) -> Nat {
 fn count_addresses(blocks: [Block]) -> Addresses {
   claim result.v4.value() == outermost(blocks).sum(block => ipv4_size(block))
   claim result.v6.value() == outermost(blocks).sum(block => ipv6_size(block))
+
+  // That counts each of their addresses once, and no others.
+  claim every family: Family {
+    result.of(family) == all_addresses(family).count(address => any_has(blocks, family, address))
+  } by {
+    sizes_count_the_addresses(blocks, outermost(blocks), family)
+  }
 
   var v4 = Nat.zero(), v6 = Nat.zero()
   separate = outermost(blocks)

@@ -13,4 +13,151 @@ proof fn inside_or_after(first: Block, second: Block) {
 
 proof fn before_is_transitive(first: Block, second: Block, third: Block) {
   claim if lies_before(first, second) and lies_before(second, third) { lies_before(first, third) }
+
+  before_by_numbers(first, second)
+  before_by_numbers(second, third)
+  before_by_numbers(first, third)
+}
+
+proof fn before_by_numbers(first: Block, second: Block) {
+  claim lies_before(first, second)
+    == if first.family() == second.family() {
+      first.start() + first.size() <= second.start()
+    } else {
+      first.family() is :v4
+    }
+
+  overlapping_is_nesting(first, second)
+  sharing_is_overlapping(first, second, second.family(), second.start())
+  if first.contains(second) { all_or_none(first, second, second.family(), second.start()) }
+  if second.contains(first) { all_or_none(second, first, first.family(), first.start()) }
+}
+
+// ## Why adding up sizes counts addresses
+
+spec fn are_separate(blocks: [Block]) -> Bool {
+  every i in 0..blocks.size {
+    every j in 0..i { not blocks[j].overlaps(blocks[i]) }
+  }
+}
+
+spec fn size_in(family: Family, block: Block) -> Int {
+  if family is :v4 { ipv4_size(block) } else { ipv6_size(block) }
+}
+
+proof fn counts_add_up(
+  items: [Int],
+  whole: fn(Int) -> Bool,
+  part: fn(Int) -> Bool,
+  rest: fn(Int) -> Bool,
+) {
+  require every item in items {
+    whole(item) == (part(item) or rest(item)) and not (part(item) and rest(item))
+  }
+
+  claim items.count(whole) == items.count(part) + items.count(rest)
+}
+
+proof fn count_below(block: Block, family: Family, limit: Int) {
+  require limit >= 0
+  decreases limit
+
+  claim range_list(0, limit).count(address => block.has(family, address))
+    == if block.family() == family { min(max(limit - block.start(), 0), block.size()) } else { 0 }
+
+  if limit > 0 { count_below(block, family, limit - 1) }
+}
+
+proof fn size_counts_the_addresses(block: Block, family: Family) {
+  claim all_addresses(family).count(address => block.has(family, address)) == size_in(family, block)
+
+  fits_its_family(block)
+  count_below(block, family, big.power(2, family.bits()))
+}
+
+proof fn sharing_is_overlapping(first: Block, second: Block, family: Family, address: Int) {
+  claim if first.has(family, address) and second.has(family, address) { first.overlaps(second) }
+
+  if first.has(family, address) and second.has(family, address) {
+    overlapping_is_nesting(first, second)
+    if first.prefix_length() <= second.prefix_length() {
+      all_or_none(first, second, family, address)
+    } else {
+      all_or_none(second, first, family, address)
+    }
+  }
+}
+
+proof fn separate_sizes_add_up(blocks: [Block], family: Family) {
+  require are_separate(blocks)
+  decreases blocks.size
+
+  claim all_addresses(family).count(address => any_has(blocks, family, address))
+    == blocks.sum(block => size_in(family, block))
+
+  if blocks.last() is some(last) {
+    others = blocks[..blocks.size - 1]
+    separate_sizes_add_up(others, family)
+    size_counts_the_addresses(last, family)
+    prove every address in all_addresses(family) {
+      not (any_has(others, family, address) and last.has(family, address))
+    } by {
+      prove every other in others {
+        not (other.has(family, address) and last.has(family, address))
+      } by {
+        sharing_is_overlapping(other, last, family, address)
+      }
+    }
+
+    counts_add_up(
+      all_addresses(family),
+      address => any_has(blocks, family, address),
+      address => any_has(others, family, address),
+      address => last.has(family, address),
+    )
+  } else {
+    count_range(all_addresses(family), address => any_has(blocks, family, address))
+  }
+}
+
+spec fn lie_within(inner: [Block], outer: [Block]) -> Bool {
+  every block in inner {
+    any each in outer { each.contains(block) }
+  }
+}
+
+proof fn within_has_no_more(inner: [Block], outer: [Block], family: Family, address: Int) {
+  require lie_within(inner, outer)
+
+  claim if any_has(inner, family, address) { any_has(outer, family, address) }
+
+  if inner.first_where(block => block.has(family, address)) is some(block)
+      and outer.first_where(each => each.contains(block)) is some(holder) {
+    all_or_none(holder, block, family, address)
+  }
+}
+
+proof fn sizes_count_the_addresses(blocks: [Block], separate: [Block], family: Family) {
+  require are_separate(separate), lie_within(blocks, separate)
+  require every kept in separate { blocks.has(kept) }
+
+  claim all_addresses(family).count(address => any_has(blocks, family, address))
+    == if family is :v4 {
+      separate.sum(block => ipv4_size(block))
+    } else {
+      separate.sum(block => ipv6_size(block))
+    }
+
+  separate_sizes_add_up(separate, family)
+  prove every address in all_addresses(family) {
+    any_has(blocks, family, address) == any_has(separate, family, address)
+  } by {
+    within_has_no_more(blocks, separate, family, address)
+  }
+
+  count_same(
+    all_addresses(family),
+    address => any_has(blocks, family, address),
+    address => any_has(separate, family, address),
+  )
 }
