@@ -57,11 +57,13 @@ pub fn audit(
 ) -> List<Finding> {
   claim is_permutation(result.map(finding => finding.route), announced)
   claim every finding in result { is_right(finding, announced, authorizations, period) }
+  claim has_its_fallbacks(result)
 
   index = Index.new(announced, authorizations)
   in_order = announced.sorted_by(route => (sort_key(route.block), route.origin))
   findings = in_order.map(route => index.judge(route, period))
   prove findings.map(finding => finding.route) == in_order
+  proof fallbacks_have_findings(findings, announced, authorizations, period)
   findings
 }
 
@@ -87,6 +89,16 @@ pub spec fn is_right(
         any change in finding.changes { change.at == at }
       }
     }
+}
+
+// Each route's fallback holds its block, and has a finding of its own that calls it valid.
+pub spec fn has_its_fallbacks(findings: [Finding]) -> Bool {
+  every finding in findings {
+    if finding.now.fallback is some(other) {
+      other.block.contains(finding.route.block)
+        and any each in findings { each.route == other and each.now.status is :valid }
+    }
+  }
 }
 
 // A route that needs no attention never conflicts in the period, and stays valid if it is now.

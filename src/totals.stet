@@ -2,7 +2,7 @@
 part proofs/totals
 
 import big { Nat }
-import ./audit { Finding }
+import ./audit { Finding, has_its_fallbacks }
 import ./blocks {
   Block, Family, address_bits, all_or_none, fits_its_family, overlapping_is_nesting, sort_key,
 }
@@ -116,16 +116,18 @@ fn count_addresses(blocks: [Block]) -> Addresses {
 }
 
 fn Addresses.without(self, part: Addresses) -> Addresses {
+  proved require part.of(:v4) <= @of(:v4), part.of(:v6) <= @of(:v6)
+  claim never panics
+  claim every family: Family { result.of(family) == @of(family) - part.of(family) }
+
   Addresses {
     v4: @v4.checked_sub(part.v4) else panic("a part is no larger than the whole"),
     v6: @v6.checked_sub(part.v6) else panic("a part is no larger than the whole"),
   }
 }
 
-fn tally(findings: [Finding], is_counted: fn(Finding) -> Bool) -> Tally {
-  blocks = findings.filter_map(each => if is_counted(each) { each.route.block } else { none })
-  Tally { routes: blocks.size, addresses: count_addresses(blocks) }
-}
+// The routes that are counted together. A lasting route's block always has a valid route.
+type Group = announced | valid | conflicting | uncovered | lasting
 
 // An address may pass from one valid route to another, and so always have one. The most specific
 // announcement that holds it sees all of those routes as its fallbacks.
@@ -133,15 +135,66 @@ fn always_has_valid_route(finding: Finding) -> Bool {
   finding.now.has_valid_route() and finding.changes.all(change => change.after.has_valid_route())
 }
 
+fn Group.has(self, finding: Finding) -> Bool {
+  match self {
+    :announced => true
+    :valid => finding.now.status is :valid
+    :conflicting => finding.now.status.is_conflicting()
+    :uncovered => finding.now.status is :uncovered
+    :lasting => always_has_valid_route(finding)
+  }
+}
+
+spec fn Group.holds(self, findings: [Finding], family: Family, address: Int) -> Bool {
+  any each in findings { @has(each) and each.route.block.has(family, address) }
+}
+
+spec fn count_in(group: Group, findings: [Finding], family: Family) -> Int {
+  opaque
+  all_addresses(family).count(address => group.holds(findings, family, address))
+}
+
+spec fn count_outside(part: Group, whole: Group, findings: [Finding], family: Family) -> Int {
+  opaque
+  all_addresses(family).count(address => {
+    whole.holds(findings, family, address) and not part.holds(findings, family, address)
+  })
+}
+
+spec fn Tally.is_of(self, group: Group, findings: [Finding]) -> Bool {
+  @routes == findings.count(each => group.has(each))
+    and @addresses.of(:v4) == count_in(group, findings, :v4)
+    and @addresses.of(:v6) == count_in(group, findings, :v6)
+}
+
+fn tally(findings: [Finding], group: Group) -> Tally {
+  claim result.is_of(group, findings)
+
+  blocks = findings.filter_map(each => if group.has(each) { each.route.block } else { none })
+  Tally { routes: blocks.size, addresses: count_addresses(blocks) }
+}
+
 pub fn totals(findings: [Finding]) -> Totals {
-  announced = tally(findings, _ => true)
-  valid = tally(findings, each => each.now.status is :valid)
-  lasting = tally(findings, each => always_has_valid_route(each))
+  proved require has_its_fallbacks(findings)
+
+  claim result.announced.is_of(:announced, findings), result.valid.is_of(:valid, findings)
+  claim result.conflicting.is_of(:conflicting, findings)
+  claim result.uncovered.is_of(:uncovered, findings)
+  claim every family: Family {
+    result.without_valid_route.of(family) == count_outside(:valid, :announced, findings, family)
+      and result.losing_valid_route.of(family) == count_outside(:lasting, :valid, findings, family)
+  }
+
+  proof subtracting_is_right(findings, :v4)
+  proof subtracting_is_right(findings, :v6)
+  announced = tally(findings, :announced)
+  valid = tally(findings, :valid)
+  lasting = tally(findings, :lasting)
   Totals {
     announced,
     valid,
-    conflicting: tally(findings, each => each.now.status.is_conflicting()),
-    uncovered: tally(findings, each => each.now.status is :uncovered),
+    conflicting: tally(findings, :conflicting),
+    uncovered: tally(findings, :uncovered),
     without_valid_route: announced.addresses.without(valid.addresses),
     losing_valid_route: valid.addresses.without(lasting.addresses),
   }

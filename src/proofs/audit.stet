@@ -121,3 +121,33 @@ proof fn uncovered_has_no_fallback(
     }
   }
 }
+
+pub proof fn has_a_finding(route: Announcement, findings: [Finding], announced: [Announcement]) {
+  require is_permutation(findings.map(finding => finding.route), announced)
+
+  claim announced.has(route) == any finding in findings { finding.route == route }
+
+  prove announced.has(route) == findings.map(finding => finding.route).has(route)
+}
+
+proof fn fallbacks_have_findings(
+  findings: [Finding],
+  announced: [Announcement],
+  authorizations: [Authorization],
+  period: Period,
+) {
+  require is_permutation(findings.map(finding => finding.route), announced)
+  require every finding in findings {
+    finding.now == standing(finding.route, announced, authorizations, period.now)
+  }
+
+  claim has_its_fallbacks(findings)
+
+  prove every finding in findings {
+    if finding.now.fallback is some(other) {
+      any each in findings { each.route == other and each.now.status is :valid }
+    }
+  } by {
+    if finding.now.fallback is some(other) { has_a_finding(other, findings, announced) }
+  }
+}

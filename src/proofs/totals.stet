@@ -161,3 +161,55 @@ proof fn sizes_count_the_addresses(blocks: [Block], separate: [Block], family: F
     address => any_has(separate, family, address),
   )
 }
+
+// ## Why the last two totals can be subtractions
+
+proof fn taking_a_part_away(part: Group, whole: Group, findings: [Finding], family: Family) {
+  require every address in all_addresses(family) {
+    if part.holds(findings, family, address) { whole.holds(findings, family, address) }
+  }
+
+  left = count_outside(part, whole, findings, family)
+  claim left >= 0, left == count_in(whole, findings, family) - count_in(part, findings, family)
+
+  counts_add_up(
+    all_addresses(family),
+    address => whole.holds(findings, family, address),
+    address => part.holds(findings, family, address),
+    address => whole.holds(findings, family, address) and not part.holds(findings, family, address),
+  )
+}
+
+proof fn lasting_is_valid_now(findings: [Finding], family: Family, address: Int) {
+  require has_its_fallbacks(findings), Group.lasting.holds(findings, family, address)
+
+  claim Group.valid.holds(findings, family, address)
+
+  if findings.first_where(each => Group.lasting.has(each) and each.route.block.has(family, address))
+        is some(finding)
+      and finding.now.fallback is some(other) {
+    all_or_none(other.block, finding.route.block, family, address)
+  }
+}
+
+proof fn subtracting_is_right(findings: [Finding], family: Family) {
+  require has_its_fallbacks(findings)
+
+  announced = count_in(:announced, findings, family)
+  valid = count_in(:valid, findings, family)
+  lasting = count_in(:lasting, findings, family)
+  claim lasting <= valid <= announced
+  claim announced - valid == count_outside(:valid, :announced, findings, family)
+  claim valid - lasting == count_outside(:lasting, :valid, findings, family)
+
+  prove every address in all_addresses(family) {
+    if Group.lasting.holds(findings, family, address) {
+      Group.valid.holds(findings, family, address)
+    }
+  } by {
+    lasting_is_valid_now(findings, family, address)
+  }
+
+  taking_a_part_away(:valid, :announced, findings, family)
+  taking_a_part_away(:lasting, :valid, findings, family)
+}
