@@ -1,11 +1,14 @@
 // Counts of addresses, in which overlapping blocks count only once.
-part proofs/totals
+part proofs/totals, proofs/groups
 
 import big { Nat }
-import ./audit { Finding, has_its_fallbacks }
+import ./audit { Finding, audit, has_a_finding, has_its_fallbacks, is_right }
 import ./blocks {
   Block, Family, address_bits, all_or_none, fits_its_family, overlapping_is_nesting, sort_key,
 }
+import ./forecast { Period }
+import ./routes { Announcement, Authorization, Status, status }
+import ./standing { standing }
 
 // IPv4 and IPv6 are counted apart, since one IPv6 block would dwarf all of IPv4.
 pub data Addresses { v4: Nat, v6: Nat }
@@ -198,4 +201,54 @@ pub fn totals(findings: [Finding]) -> Totals {
     without_valid_route: announced.addresses.without(valid.addresses),
     losing_valid_route: valid.addresses.without(lasting.addresses),
   }
+}
+
+// ## What the totals mean, by the listings alone
+
+pub data Listings { announced: List<Announcement>, authorizations: List<Authorization> }
+
+spec fn Listings.announces(self, family: Family, address: Int) -> Bool {
+  any route in @announced { route.block.has(family, address) }
+}
+
+// Whether the address is in a route that has this status at this moment.
+spec fn Listings.gives(self, wanted: Status, at: Moment, family: Family, address: Int) -> Bool {
+  any route in @announced {
+    route.block.has(family, address) and status(route, @authorizations, at) == wanted
+  }
+}
+
+spec fn Listings.loses(self, period: Period, family: Family, address: Int) -> Bool {
+  @gives(:valid, period.now, family, address)
+    and any at: Moment { period.has(at) and not @gives(:valid, at, family, address) }
+}
+
+// Each total is what you'd get by asking about every address in turn.
+pub proof fn totals_are_right(listings: Listings, period: Period, family: Family) {
+  require audit(listings.announced, listings.authorizations, period) returns _
+  require totals(audit(listings.announced, listings.authorizations, period)) returns _
+
+  findings = audit(listings.announced, listings.authorizations, period)
+  sums = totals(findings)
+  all = all_addresses(family)
+  now = period.now
+  claim sums.announced.addresses.of(family)
+    == all.count(address => listings.announces(family, address))
+  claim sums.valid.addresses.of(family)
+    == all.count(address => listings.gives(:valid, now, family, address))
+  claim sums.conflicting.addresses.of(family) == all.count(address => {
+    listings.gives(:too_specific, now, family, address)
+      or listings.gives(:wrong_origin, now, family, address)
+  })
+
+  claim sums.uncovered.addresses.of(family)
+    == all.count(address => listings.gives(:uncovered, now, family, address))
+  claim sums.without_valid_route.of(family) == all.count(address => {
+    listings.announces(family, address) and not listings.gives(:valid, now, family, address)
+  })
+
+  claim sums.losing_valid_route.of(family)
+    == all.count(address => listings.loses(period, family, address))
+
+  counts_by_the_listings(findings, listings, period, family)
 }
