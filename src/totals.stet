@@ -180,6 +180,7 @@ fn tally(findings: [Finding], group: Group) -> Tally {
 pub fn totals(findings: [Finding]) -> Totals {
   proved require has_its_fallbacks(findings)
 
+  claim never panics
   claim result.announced.is_of(:announced, findings), result.valid.is_of(:valid, findings)
   claim result.conflicting.is_of(:conflicting, findings)
   claim result.uncovered.is_of(:uncovered, findings)
@@ -226,7 +227,6 @@ spec fn Listings.loses(self, period: Period, family: Family, address: Int) -> Bo
 // Each total is what you'd get by asking about every address in turn.
 pub proof fn totals_are_right(listings: Listings, period: Period, family: Family) {
   require audit(listings.announced, listings.authorizations, period) returns _
-  require totals(audit(listings.announced, listings.authorizations, period)) returns _
 
   findings = audit(listings.announced, listings.authorizations, period)
   sums = totals(findings)
