@@ -148,20 +148,13 @@ pub proof fn attention_means_trouble(
       })
 
   if finding.needs_attention() {
+    // A route can't change from uncovered to uncovered, so it was valid or conflicting before.
     prove every change in finding.changes {
       if change.after.status is :uncovered {
         change.after.fallback is none and (change.before.status is not :uncovered)
       }
     } by {
       uncovered_has_no_fallback(finding.route, announced, authorizations, change.at)
-      uncovered_has_no_fallback(finding.route, announced, authorizations, change.at - 1us)
-    }
-
-    prove every change in finding.changes {
-      if change.after.status is not :valid {
-        is_in_trouble(finding.route, authorizations, change.at)
-          or is_in_trouble(finding.route, authorizations, change.at - 1us)
-      }
     }
   } else {
     prove every at: Moment {

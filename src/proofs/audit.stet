@@ -126,8 +126,6 @@ pub proof fn has_a_finding(route: Announcement, findings: [Finding], announced: 
   require is_permutation(findings.map(finding => finding.route), announced)
 
   claim announced.has(route) == any finding in findings { finding.route == route }
-
-  prove announced.has(route) == findings.map(finding => finding.route).has(route)
 }
 
 proof fn fallbacks_have_findings(

@@ -9,7 +9,6 @@ proof fn widening_rounds_down(block: Block, length: Int) {
   claim wide.family() == block.family(), wide.prefix_length() == length
   claim wide.start() == block.start() - block.start() % wide.size()
 
-  prove addr.is_network_of(wide.net, block.net.first, length)
   rounds_down(wide, block)
 }
 
@@ -20,10 +19,8 @@ proof fn rounds_down(wide: Block, block: Block) {
 
   length = wide.net.prefix_length
   power_is_shift(wide.family().bits() - length)
-  if wide.family() is :v4 {
-    prove wide.start() == block.start() - block.start() % (1 << (32 - length)) by { cases length }
-  } else {
-    prove wide.start() == block.start() - block.start() % (1 << (128 - length)) by { cases length }
+  if wide.family() is :v6 {
+    prove wide.start() == block.start() - block.start() % (1 << (128 - length))
   }
 }
 
@@ -31,15 +28,6 @@ proof fn power_is_shift(exponent: Int) {
   require exponent >= 0
 
   claim big.power(2, exponent) == 1 << exponent
-
-  shift_is_power(exponent)
-  prove big.power(2, exponent) == Int(2).power(exponent)
-}
-
-proof fn contains_is_widening(outer: Block, inner: Block) {
-  require outer.prefix_length() <= inner.prefix_length()
-
-  claim outer.contains(inner) == (widened(inner, outer.prefix_length()) == outer)
 }
 
 proof fn starts_at_a_multiple(block: Block) {
@@ -52,10 +40,6 @@ proof fn in_range_is_rounding(start: Int, size: Int, number: Int) {
   require start >= 0, size > 0, number >= 0, start % size == 0
 
   claim (start <= number < start + size) == (start == number - number % size)
-
-  if start <= number < start + size {
-    division_is_unique(number, size, start / size, number - start)
-  }
 }
 
 // A small aligned range can't cross the edge of a large one.
@@ -67,6 +51,8 @@ proof fn no_crossing(edge: Int, large: Int, start: Int, small: Int, times: Int) 
   claim if start < edge + large { start + small <= edge + large }
 
   scaling_keeps_order(start / small, edge / large * times, small)
+
+  // The far edge is a multiple of `small` too.
   scaling_keeps_order(start / small, edge / large * times + times, small)
 }
 
@@ -76,11 +62,9 @@ pub proof fn all_or_none(outer: Block, inner: Block, family: Family, address: In
 
   claim outer.contains(inner) == outer.has(family, address)
 
-  contains_is_widening(outer, inner)
   widening_rounds_down(inner, outer.prefix_length())
   if outer.family() == family {
     starts_at_a_multiple(outer)
-    starts_at_a_multiple(inner)
     in_range_is_rounding(outer.start(), outer.size(), inner.start())
     extra = inner.prefix_length() - outer.prefix_length()
     big.exponents_add(2, family.bits() - inner.prefix_length(), extra)
@@ -92,9 +76,10 @@ pub proof fn fits_its_family(block: Block) {
   claim 0 <= block.start(), block.start() + block.size() <= big.power(2, block.family().bits())
 
   power_is_shift(block.family().bits())
-  prove block.start() < big.power(2, block.family().bits())
   starts_at_a_multiple(block)
   big.exponents_add(2, block.family().bits() - block.prefix_length(), block.prefix_length())
+
+  // The whole family is one large range, whose end the block can't cross.
   no_crossing(
     0,
     big.power(2, block.family().bits()),

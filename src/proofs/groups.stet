@@ -118,7 +118,6 @@ proof fn lasting_is_never_lost(
   findings_are_the_routes(findings, listings, period)
   if findings.first_where(each => Group.lasting.has(each) and each.route.block.has(family, address))
       is some(finding) {
-    prove is_right(finding, listings.announced, listings.authorizations, period)
     prove every at: Moment {
       if period.has(at) { listings.gives(:valid, at, family, address) }
     } by {

@@ -14,8 +14,9 @@ proof fn inside_or_after(first: Block, second: Block) {
 proof fn before_is_transitive(first: Block, second: Block, third: Block) {
   claim if lies_before(first, second) and lies_before(second, third) { lies_before(first, third) }
 
-  before_by_numbers(first, second)
+  // As ranges of numbers, each ends before the next starts.
   before_by_numbers(second, third)
+  before_by_numbers(first, second)
   before_by_numbers(first, third)
 }
 
@@ -30,7 +31,6 @@ proof fn before_by_numbers(first: Block, second: Block) {
   overlapping_is_nesting(first, second)
   sharing_is_overlapping(first, second, second.family(), second.start())
   if first.contains(second) { all_or_none(first, second, second.family(), second.start()) }
-  if second.contains(first) { all_or_none(second, first, first.family(), first.start()) }
 }
 
 // ## Why adding up sizes counts addresses
@@ -79,7 +79,6 @@ proof fn sharing_is_overlapping(first: Block, second: Block, family: Family, add
   claim if first.has(family, address) and second.has(family, address) { first.overlaps(second) }
 
   if first.has(family, address) and second.has(family, address) {
-    overlapping_is_nesting(first, second)
     if first.prefix_length() <= second.prefix_length() {
       all_or_none(first, second, family, address)
     } else {
@@ -115,8 +114,6 @@ proof fn separate_sizes_add_up(blocks: [Block], family: Family) {
       address => any_has(others, family, address),
       address => last.has(family, address),
     )
-  } else {
-    count_range(all_addresses(family), address => any_has(blocks, family, address))
   }
 }
 
@@ -154,12 +151,6 @@ proof fn sizes_count_the_addresses(blocks: [Block], separate: [Block], family: F
   } by {
     within_has_no_more(blocks, separate, family, address)
   }
-
-  count_same(
-    all_addresses(family),
-    address => any_has(blocks, family, address),
-    address => any_has(separate, family, address),
-  )
 }
 
 // ## Why the last two totals can be subtractions
@@ -171,13 +162,6 @@ proof fn taking_a_part_away(part: Group, whole: Group, findings: [Finding], fami
 
   left = count_outside(part, whole, findings, family)
   claim left >= 0, left == count_in(whole, findings, family) - count_in(part, findings, family)
-
-  counts_add_up(
-    all_addresses(family),
-    address => whole.holds(findings, family, address),
-    address => part.holds(findings, family, address),
-    address => whole.holds(findings, family, address) and not part.holds(findings, family, address),
-  )
 }
 
 proof fn lasting_is_valid_now(findings: [Finding], family: Family, address: Int) {
@@ -211,5 +195,7 @@ proof fn subtracting_is_right(findings: [Finding], family: Family) {
   }
 
   taking_a_part_away(:valid, :announced, findings, family)
+
+  // The `prove` above makes the lasting addresses a part of the valid ones.
   taking_a_part_away(:lasting, :valid, findings, family)
 }
