@@ -46,6 +46,8 @@ fn run(options: Options) -> Bool {
       and after Source.authorizations(_) returned _ { Clock.now returned period.now }
   }
 
+  claim before audit(_, _, period) { period.until == period.now + 24h * options.days }
+
   // Nothing is printed until then, and the answer is that of the findings that were reported.
   claim before io.write_stdout(_) { audit returned _ }
   claim before report(reported, _) {

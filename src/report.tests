@@ -53,6 +53,30 @@ test "a report with every kind of line" {
     """
 }
 
+test "each total is in its own row" {
+  routes: List<Announcement> = [
+    announced("10.0.0.0/24", 1),
+    announced("10.0.1.0/25", 1),
+    announced("10.0.0.0/26", 2),
+    announced("10.0.2.0/27", 2),
+    announced("192.0.2.0/28", 3),
+  ]
+  registry: List<Authorization> = [
+    authorized("10.0.0.0/16", 24, 1),
+    authorized("10.0.1.0/25", 25, 1, expires: 5),
+  ]
+  expect report_of(routes, registry, 9).ends_with("""
+    Totals                                  Routes  IPv4 addresses  IPv6 addresses
+    Announced                                    5             432               0
+    Valid                                        2             384               0
+    Conflicting                                  2              96               0
+    Uncovered                                    1              16               0
+    With no valid route now                                     48               0
+    Losing every valid route within 9 days                     128               0
+
+    """)
+}
+
 test "an empty section says so" {
   expect report_of([], [], 1).starts_with(
     "Conflicting: none\n\nUncovered: none\n\nValid: none\n\nChanges within 1 day: none\n\nTotals"
