@@ -84,8 +84,11 @@ fn Source.load<T: Json + Key + Copy + Owned>(self, edit newest: Newest) -> Listi
     }
   }
 
-  // No failed call and no gap is passed over.
+  // No failed call, no page and no gap is passed over.
   claim if succeeds { Source.get never failed and Listing.follow never failed }
+  claim if succeeds {
+    after Source.get<Page<T>>(_, _) returned page { Listing<T>.follow(_, page) called }
+  }
 
   // Whether or not it meets a gap, the next load will know all that this one was told.
   claim newest.remembers(old newest)
@@ -159,6 +162,18 @@ fn Source.read<T: Json + Key + Copy + Owned>(self) -> Current<T> fails Unavailab
   }
 }
 
-pub fn Source.announcements(self) -> Current<Announcement> { @read<Announcement>() }
+pub fn Source.announcements(self) -> Current<Announcement> {
+  claim if succeeds {
+    last Source.read<Announcement>(_) returned current and result == current
+  }
 
-pub fn Source.authorizations(self) -> Current<Authorization> { @read<Authorization>() }
+  @read<Announcement>()
+}
+
+pub fn Source.authorizations(self) -> Current<Authorization> {
+  claim if succeeds {
+    last Source.read<Authorization>(_) returned current and result == current
+  }
+
+  @read<Authorization>()
+}
