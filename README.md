@@ -53,25 +53,50 @@ The collector's entries are announcements, and the registry's are authorizations
   asked for answers 410.
 
 ## What's proved
+Judging a route:
 - An announcement is valid exactly when some authorization in force matches it, whatever the others
-  say. It's uncovered exactly when none in force holds its whole block.
+  say. It's uncovered exactly when none in force holds its whole block. A conflict is "too specific"
+  exactly when one of those that do hold it names its network, other than AS 0.
 - A fallback is announced, holds the whole block and is valid at that moment. If there's any such
   route, the most specific is chosen.
 - Every announcement gets one finding, which agrees with the whole of both listings. Each change in
   it really happens, and none in the period is left out, however brief.
-- A route that isn't marked as needing attention is never conflicting in the period, and if it's
-  valid now, it stays valid.
-- A count of some blocks' addresses adds up the sizes of those among them that don't overlap and that
-  hold all the rest.
+- A route needs attention exactly when it conflicts now or at some moment of the period, or stops
+  being valid in it. So there are no false alarms.
+
+The totals:
+- Each of the six address totals, in IPv4 and in IPv6, is what you'd get by asking the listings about
+  every address in turn. None is counted twice or left out. That includes the addresses with no valid
+  route, and those that will lose every one. Working out the totals never panics.
+
+Reading the servers, for both the collector and the registry:
 - A change from a feed is applied only if it's the very next one of the same session, and then
-  exactly. If a page of the registry's feed doesn't fit, a new snapshot is loaded before any
-  authorizations are handed on, and they all come from that last load.
+  exactly.
+- The entries that are handed on all come from one load, in which every request got a readable reply
+  in the end and every page fitted. That load reached a `latest` that one of its pages gave.
+- A reload isn't behind any snapshot, `latest` or change that its session gave before, and after a
+  410 it has at least one more change. It isn't from a session that a later one has replaced.
+- A block that's written as a bare address, with no `/`, is refused.
+
+The command:
+- It reads the announcements, then the authorizations, then the clock. It judges just those entries,
+  from that moment until exactly `--days` later.
 
 ## What's only tested
-- Which blocks go into each total, and which kind of conflict is named. These are compared with two
-  independent models on generated networks, as is all of the judging.
-- That a feed is read as far as its `latest`, that a 410 causes a reload, and that malformed entries
-  are refused.
-- That the command passes the right listings and period to the proved code, the report's text and the
-  exit codes. These run against fake servers that fail, stall and lose changes, and over real sockets.
-  No test uses https.
+- That a healthy server's listing is accepted, and that a gap is mended if a reload can mend it. The
+  proofs about reading would also hold of a program that always gave up.
+- That the copy ends up with just the snapshot's entries and the feed's changes. The proofs cover the
+  snapshot and each change, but not the whole series.
+- The requests themselves: which server and path they go to, `no-cache`, the retries, that redirects
+  aren't followed, and the waits between reloads. Also that other malformed entries are refused.
+- That the period includes its last moment and not its first, which the proofs take as its definition.
+- The report's text, including which figure goes in which row, and the exit codes.
+
+The judging and the totals are also compared with two independent models on generated networks. The
+command runs against fake servers that fail, stall and lose changes, and over real sockets. No test
+uses https.
+
+## What can't be checked
+A reload is only compared with what the server has said in this run. If every reply comes from a copy
+of the server that lags behind, nothing shows it. NOTES.md says which of two sessions is taken to be
+the newer.
