@@ -51,7 +51,8 @@ shared type Servers {
   collector: FakeListing<Announcement>,
   registry: FakeListing<Authorization>,
   requests: List<PeerRequest> = [],
-  redirect: Int? = none,  // the status that sends the next request back to the same place
+  redirect: Int? = none,    // the status that sends the next request back to the same place
+  hiccups: List<Int> = [],  // the status for each of the next requests, or 200 to answer it
 }
 
 Servers is Peers {
@@ -63,6 +64,9 @@ Servers is Peers {
     if @redirect.take() is some(status) {
       return FakeResponse { status, headers: [("location", "/snapshot")] }
     }
+
+    status = if @hiccups.is_empty() { 200 } else { @hiccups.remove(0) }
+    if status != 200 { return FakeResponse { status } }
 
     if request.peer == "collector" {
       @collector.respond(request)
@@ -225,6 +229,22 @@ test "a server that fails gives an error and no report" {
     set_peer(name, each(:down, :stall, :drop, :status(500), :status(404), :status(410)))
     run = routewatch()
     expect gave_up(run) and run.stderr.contains("routewatch: can't read the {name}")
+  })
+}
+
+// Adds changes that do nothing to the collector's feed, so that reading it takes many calls.
+fn lengthen_feed(latest: Int) {
+  for serial in 3..=latest {
+    Peers.collector.changes.push(Delta { serial, removed: [], added: [] })
+  }
+}
+
+test "a long feed is read from a server that turns every other call away" {
+  with_servers(() => {
+    lengthen_feed(400)
+    for _ in 0..400 { Peers.hiccups += [429, 200] }
+    run = routewatch()
+    expect run.stderr == "" and run.exit_code == 0
   })
 }
 
