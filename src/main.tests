@@ -248,6 +248,36 @@ test "a long feed is read from a server that turns every other call away" {
   })
 }
 
+table Hiccup  | status: Int {
+  no_answer   | 0
+  too_many    | 429
+  broken      | 500
+  bad_gateway | 502
+  unavailable | 503
+  timed_out   | 504
+}
+
+// What goes wrong with a call before it's answered.
+type Hiccups = List<Hiccup> where it.size <= 2
+
+test "every call gets its three tries, however many went before it" (
+  first: Hiccup,
+  pattern: List<Hiccups>,
+) {
+  with_servers(() => {
+    lengthen_feed(60)
+    set_peer("collector", :slow(300ms))
+    for call in 0..60 {
+      hiccups: List<Hiccup> = if pattern.get(call) is some(drawn) { drawn } else { [first] }
+      Peers.hiccups += hiccups.map(hiccup => hiccup.status) + [200]
+    }
+
+    run = routewatch()
+    expect run.exit_code == 0
+    expect run.stdout.ends_with(all_is_well.replace("collector serial 2", "collector serial 60"))
+  })
+}
+
 test "a redirect isn't followed" {
   with_servers(() => {
     Peers.redirect = each(301, 302, 307, 308)
