@@ -53,5 +53,7 @@
   error.
 - One malformed entry fails the run, such as a block with no length or with bits set after its prefix,
   or a `max_length` that's shorter than the block's prefix or longer than an address.
-- A call that gets no answer, or a 429, 500, 502, 503 or 504, is tried three times in all. Redirects
-  aren't followed, and nothing is saved between runs.
+- A call that gets no answer, or a 429, 500, 502, 503 or 504, is tried three times in all, however
+  many calls failed before it. A `Retry-After` is waited for, unless a call's waits would come to more
+  than about three times `--timeout` (and 30 s). Then the run fails at once.
+- Redirects aren't followed, and nothing is saved between runs.

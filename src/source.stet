@@ -19,8 +19,9 @@ pub type Current<T> { pub readonly serial: Serial, pub readonly entries: List<T>
 pub type Unavailable { pub readonly message: LogLine }
 
 pub fn Source.new(name: LogLine, url: Url, timeout: Duration) -> Source {
-  // Every call only reads, so it's safe to make again.
-  retry = web.Retry { max_attempts: 3, statuses: [429, 500, 502, 503, 504] }
+  // Every call only reads, so it's safe to make again. The calls are made one at a time, and
+  // losing one loses the run, so there's no budget that they all share.
+  retry = web.Retry { max_attempts: 3, statuses: [429, 500, 502, 503, 504], budget: false }
   Source { name, api: web.Client { site: web.site(url), timeout, retry } }
 }
 
