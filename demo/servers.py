@@ -41,10 +41,11 @@ class Listing:
 
 
 @contextlib.contextmanager
-def serve(collector, registry, compress=False, dropped_bytes=0):
+def serve(collector, registry, compress=False, dropped_bytes=0, stated_length=None):
     """Runs both servers, and yields the options that point the command at them.
 
-    A response has no length, and ends when the connection closes. `dropped_bytes` cuts it short.
+    A response ends when the connection closes, and has no length unless there's a `stated_length`.
+    `dropped_bytes` cuts it short.
     """
     listings = {"collector": collector, "registry": registry}
 
@@ -62,6 +63,8 @@ def serve(collector, registry, compress=False, dropped_bytes=0):
             if compress:
                 body = gzip.compress(body, 1)
                 self.send_header("Content-Encoding", "gzip")
+            if stated_length:
+                self.send_header("Content-Length", stated_length)
             self.end_headers()
             self.wfile.write(body[:len(body) - dropped_bytes])
 

@@ -41,6 +41,10 @@ for compress in (False, True):
     cut_short = run(compress=compress, dropped_bytes=1)
     assert (cut_short.returncode, cut_short.stdout) == (3, ""), cut_short
 
+oversized = run(stated_length=1 << 50)
+assert (oversized.returncode, oversized.stdout) == (3, ""), oversized
+assert "can't read the collector: the response was too large" in oversized.stderr, oversized
+
 reader, writer = os.pipe()
 os.close(reader)
 unread = run(stdout=writer)
