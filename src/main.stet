@@ -4,10 +4,15 @@
 import cli
 import io
 import settings
+import web
 import ./audit { audit }
 import ./forecast { Period }
 import ./report { report, timestamp }
 import ./source { Source }
+
+// No server can fill the memory with a reply, since every call refuses one of more than 1 GiB.
+claim before web.Client.request(_, _, call) { call.max_body <= 1 << 30 }
+claim never uses web.Http except [web.Client.request]
 
 // Reports which announced routes are valid, conflicting or uncovered, and which will lose their
 // backing as authorizations expire. Exits with 1 if any route needs attention.
