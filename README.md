@@ -51,6 +51,7 @@ The collector's entries are announcements, and the registry's are authorizations
 - Serials go up by one. `latest` is the newest, and a page may stop short of it.
 - A server that loses its history starts a new `session`. One that has dropped the changes that were
   asked for answers 410.
+- A reply has to be under 1 GiB, before and after any gzip is undone.
 
 ## What's proved
 Judging a route:
@@ -77,6 +78,7 @@ Reading the servers, for both the collector and the registry:
 - A reload isn't behind any snapshot, `latest` or change that its session gave before, and after a
   410 it has at least one more change. It isn't from a session that a later one has replaced.
 - A block that's written as a bare address, with no `/`, is refused.
+- Every call tells the HTTP client to refuse a reply of more than 1 GiB.
 
 The command:
 - It reads the announcements, then the authorizations, then the clock. It judges just those entries,

@@ -2,7 +2,6 @@
 // protocol, and differ only in their entries.
 import error
 import json { Json }
-import system
 import tasks
 import web
 import ./listing { Gap, Listing, Page, Serial, Snapshot }
@@ -28,7 +27,7 @@ pub fn Source.new(name: LogLine, url: Url, timeout: Duration) -> Source {
 fn Source.get<R: Json + Owned>(self, path: Url) -> R {
   call = web.Request {
     headers: [("cache-control", "no-cache")],  // A cached snapshot would undo a reload.
-    max_body: system.no_limit,
+    max_body: json.max_size,                   // A larger one couldn't be parsed.
     decompress: true,
     allow_close_delimited: true,  // An object that was cut short doesn't parse.
   }
