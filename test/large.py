@@ -1,6 +1,6 @@
 #!/usr/bin/env python3
 # Runs the built command, $PROGRAM, on a million routes, which is about the size of the Internet's
-# table, and on one block that's crowded with authorizations.
+# table, and on blocks that are crowded with authorizations.
 import os
 import pathlib
 import subprocess
@@ -11,10 +11,10 @@ sys.path.insert(0, str(pathlib.Path(__file__).resolve().parent.parent / "demo"))
 from servers import Listing, announcement, authorization, serve
 
 
-def totals(collector, registry):
+def totals(collector, registry, timeout=240):
     with serve(collector, registry) as options:
         command = [os.environ["PROGRAM"], *options]
-        result = subprocess.run(command, capture_output=True, text=True, timeout=240)
+        result = subprocess.run(command, capture_output=True, text=True, timeout=timeout)
     assert (result.returncode, result.stderr) == (1, ""), result.stderr
     rows = result.stdout.replace(",", "").splitlines()[-6:]
     return [[int(word) for word in row.split("  ", 1)[1].split()] for row in rows]
@@ -48,3 +48,8 @@ assert totals(Listing([(0, routes)]), Listing([(0, authorizations[:-20_000])], f
 routes = [announcement(f"10.1.{third}.0/24", 1) for third in range(256)]
 crowd = [authorization("10.0.0.0/8", 24, 2 + i, expires=1 + i / 20) for i in range(500)]
 assert totals(Listing([(0, routes)]), Listing([(0, crowd)]))[2] == [256, 65536, 0]
+
+# 800 networks announce the same block, as for anycast, and their authorizations expire one by one.
+routes = [announcement("192.0.2.0/24", 1 + i) for i in range(800)]
+crowd = [authorization("192.0.2.0/24", 24, 1 + i, expires=1 + i / 30) for i in range(800)]
+assert totals(Listing([(0, routes)]), Listing([(0, crowd)]), timeout=60)[5] == [256, 0]
