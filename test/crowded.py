@@ -1,0 +1,46 @@
+#!/usr/bin/env python3
+# Runs the built command, $PROGRAM, on small listings in which every authorization has a say about
+# every route. However the routes lie and the authorizations are dated, a report takes seconds.
+import itertools
+import os
+import pathlib
+import subprocess
+import sys
+
+sys.dont_write_bytecode = True
+sys.path.insert(0, str(pathlib.Path(__file__).resolve().parent.parent / "demo"))
+from servers import Listing, announcement, authorization, serve
+
+# The block that each network announces.
+layouts = {
+    "the same block": ["2001:db8::/48"] * 700,
+    "nested blocks": [f"2001:db8::/{32 + i % 96}" for i in range(700)],
+    "blocks side by side": [f"2001:db8:{i:x}::/48" for i in range(5000)],
+}
+
+# The days that a network's authorizations start and expire, given its own day in the period.
+schedules = {
+    "expire in turn": lambda day: [(-1, day)],
+    "start in turn": lambda day: [(day, 99)],
+    "are renewed in turn": lambda day: [(-1, day), (day, 99)],
+    "are each brief": lambda day: [(day, day + 0.001)],
+}
+
+too_slow = []
+for (layout, blocks), (schedule, dates) in itertools.product(layouts.items(), schedules.items()):
+    routes = [announcement(block, 1 + i) for i, block in enumerate(blocks)]
+    crowd = [authorization("2001:db8::/32", 128, 0)] + [
+        authorization("2001:db8::/32", 128, 1 + i, starts, expires)
+        for i in range(len(blocks)) for starts, expires in dates(1 + 28 * i / len(blocks))]
+
+    with serve(Listing([(0, routes)]), Listing([(0, crowd)])) as options:
+        command = [os.environ["PROGRAM"], *options]
+        try:
+            result = subprocess.run(command, capture_output=True, text=True, timeout=45)
+        except subprocess.TimeoutExpired:
+            too_slow.append(f"{layout}, whose authorizations {schedule}")
+            continue
+
+    assert (result.returncode, result.stderr) == (0 if "renewed" in schedule else 1, ""), result.stderr
+
+assert not too_slow, too_slow
