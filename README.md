@@ -28,9 +28,9 @@ one call may take (60s).
 | 3 | A listing couldn't be read or caught up, so there's no report. |
 | 4 | The report couldn't be written. |
 
-A million routes and 700,000 authorizations took about 7 s and 550 MB. A route's cost grows with the
-square of the number of authorizations over it that start or expire in the period: 1,000 of them over
-258 routes took 2.4 s.
+A million routes and 700,000 authorizations took about 7 s and 550 MB. The slowest case is a block
+that many networks announce, since each is a possible fallback for the others. With 800 of them, all
+expiring in the period, the report had 320,000 lines and took 2 s.
 
 ## What the servers have to answer
 Both answer two requests below their URL, in JSON. Every field is required, and others are ignored.

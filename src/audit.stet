@@ -1,7 +1,7 @@
 // Judges every announcement against the whole registry.
 part proofs/audit
 
-import ./blocks { Block, holding, sort_key }
+import ./blocks { Block, holding, one_holder_of_each_length, sort_key }
 import ./forecast { Change, Period, changes }
 import ./routes { Announcement, Authorization, status }
 import ./standing { Standing, standing }

@@ -1,5 +1,6 @@
 // How an announcement's standing will change as authorizations start and expire, if the same routes
 // stay announced.
+import ./outlook { Outlook }
 import ./routes { Announcement, Authorization, status }
 import ./standing { Standing, standing }
 
@@ -9,23 +10,6 @@ pub data Period { now: Moment, until: Moment }
 pub fn Period.has(self, at: Moment) -> Bool { @now < at <= @until }
 
 pub data Change { at: Moment, before: Standing, after: Standing }
-
-// The only moments at which anything can change.
-fn starts_and_expiries(authorizations: [Authorization], period: Period) -> Set<Moment> {
-  claim every at in result { period.has(at) }
-  claim every each in authorizations {
-    (result.has(each.starts) or not period.has(each.starts))
-      and (result.has(each.expires) or not period.has(each.expires))
-  }
-
-  var moments = Set<Moment>()
-  for each in authorizations {
-    if period.has(each.starts) { moments.add(each.starts) }
-    if period.has(each.expires) { moments.add(each.expires) }
-  }
-
-  moments
-}
 
 // Returns the changes, earliest first. A renewal that leaves no gap isn't one.
 pub fn changes(
@@ -54,53 +38,27 @@ pub fn changes(
   claim every i in 1..result.size { result[i - 1].at <= result[i].at }
 
   var found = List<Change>()
-  moments = starts_and_expiries(authorizations, period)
+  outlook = Outlook.new(route, announced, authorizations)
+  moments = outlook.edges()
   for at in moments {
     invariant every done in moments {
       if not _rest.has(done)
-          and standing(route, announced, authorizations, done)
-            != standing(route, announced, authorizations, done - 1us) {
+          and period.has(done)
+          and outlook.standing(done) != outlook.standing(done - 1us) {
         any change in found { change.at == done }
       }
     }
 
-    // A Moment counts microseconds, so this is the last one before `at`.
-    before = standing(route, announced, authorizations, at - 1us)
-    after = standing(route, announced, authorizations, at)
-    if after != before { found.push(Change { at, before, after }) }
-  }
+    if not period.has(at) { continue }
 
-  prove every at: Moment {
-    if period.has(at)
-        and standing(route, announced, authorizations, at)
-          != standing(route, announced, authorizations, at - 1us) {
-      any change in found { change.at == at }
-    }
-  } by {
-    steady_between_events(route, announced, authorizations, at)
-    prove moments.has(at)
+    // A Moment counts microseconds, so this is the last one before `at`.
+    before = outlook.standing(at - 1us)
+    after = outlook.standing(at)
+    if after != before { found.push(Change { at, before, after }) }
   }
 
   found.sort_by(change => change.at)
   found
-}
-
-proof fn steady_between_events(
-  route: Announcement,
-  announced: [Announcement],
-  authorizations: [Authorization],
-  at: Moment,
-) {
-  claim if every each in authorizations { each.starts != at and each.expires != at } {
-    standing(route, announced, authorizations, at)
-      == standing(route, announced, authorizations, at - 1us)
-  }
-
-  if every each in authorizations { each.starts != at and each.expires != at } {
-    prove every other: Announcement {
-      status(other, authorizations, at) == status(other, authorizations, at - 1us)
-    }
-  }
 }
 
 // A route that's valid now is never anything else in the period without a warning by then.

@@ -30,10 +30,17 @@ pub fn Authorization.covers(self, block: Block, at: Moment) -> Bool {
 }
 
 // An authorization for AS 0 says that nobody may announce its block (RFC 7607).
-fn Authorization.names(self, origin: Asn) -> Bool { @origin == origin and origin != 0 }
+pub fn Authorization.names(self, origin: Asn) -> Bool { @origin == origin and origin != 0 }
+
+// Whether the authorization makes the route valid for as long as it's in force.
+pub fn Authorization.permits(self, route: Announcement) -> Bool {
+  @names(route.origin)
+    and route.block.prefix_length() <= @max_length
+    and @block.contains(route.block)
+}
 
 pub fn Authorization.matches(self, route: Announcement, at: Moment) -> Bool {
-  @names(route.origin) and route.block.prefix_length() <= @max_length and @covers(route.block, at)
+  @permits(route) and @starts <= at < @expires
 }
 
 pub fn status(route: Announcement, authorizations: [Authorization], at: Moment) -> Status {

@@ -8,7 +8,11 @@ pub data Standing { status: Status, fallback: Announcement? }
 pub fn Standing.has_valid_route(self) -> Bool { @status is :valid or @fallback is not none }
 
 // Routers choose the most specific route, and so does this. Among routes for one block, it prefers
-// the announcement's own network, and then the lowest number.
+// the announcement's own network, and then the lowest number. The best sorts first.
+pub fn preference(other: Announcement, route: Announcement) -> (Int, Bool, Asn) {
+  (-other.block.prefix_length(), other.origin != route.origin, other.origin)
+}
+
 fn fallback(
   route: Announcement,
   announced: [Announcement],
@@ -17,7 +21,7 @@ fn fallback(
 ) -> Announcement? {
   announced
     .filter(other => can_carry(other, route, authorizations, at))
-    .min_by(other => (-other.block.prefix_length(), other.origin != route.origin, other.origin))
+    .min_by(other => preference(other, route))
 }
 
 fn can_carry(

@@ -96,12 +96,6 @@ proof fn holding_is_transitive(outer: Block, middle: Block, inner: Block) {
   claim if outer.contains(middle) and middle.contains(inner) { outer.contains(inner) }
 }
 
-proof fn one_holder_of_each_length(first: Block, second: Block, inner: Block) {
-  require first.contains(inner), second.contains(inner)
-
-  claim if first.prefix_length() == second.prefix_length() { first == second }
-}
-
 // The authorization that made a broader route valid would cover this one too.
 proof fn uncovered_has_no_fallback(
   route: Announcement,

@@ -92,3 +92,9 @@ pub proof fn fits_its_family(block: Block) {
 pub proof fn overlapping_is_nesting(first: Block, second: Block) {
   claim first.overlaps(second) == (first.contains(second) or second.contains(first))
 }
+
+pub proof fn one_holder_of_each_length(first: Block, second: Block, inner: Block) {
+  require first.contains(inner), second.contains(inner)
+
+  claim if first.prefix_length() == second.prefix_length() { first == second }
+}
