@@ -50,6 +50,7 @@ proof fn no_crossing(edge: Int, large: Int, start: Int, small: Int, times: Int) 
   claim if start < edge { start + small <= edge }
   claim if start < edge + large { start + small <= edge + large }
 
+  // The near edge is a multiple of `small`.
   scaling_keeps_order(start / small, edge / large * times, small)
 
   // The far edge is a multiple of `small` too.

@@ -194,6 +194,7 @@ proof fn subtracting_is_right(findings: [Finding], family: Family) {
     lasting_is_valid_now(findings, family, address)
   }
 
+  // Every valid address is an announced one.
   taking_a_part_away(:valid, :announced, findings, family)
 
   // The `prove` above makes the lasting addresses a part of the valid ones.
