@@ -31,6 +31,35 @@ test "the feed is read a page at a time" {
   expect read_from<Int>([snapshot(1, [1]), page(4, [2, 3]), page(4, [4])]) == "[1, 2, 3, 4]"
 }
 
+type Entry = Int where 0 <= it < 5
+
+// The server's whole listing after one change, and whether that change is the last on its page.
+data Version { entries: List<Entry>, ends_page: Bool }
+
+test "the copy ends up as the server's listing, however the feed is cut into pages" (
+  first: List<Entry>,
+  versions: List<Version>,
+) {
+  var listed = first.map(entry => Int(entry))
+  var replies: List<Text> = [snapshot(0, listed)], changes = List<listing.Delta<Int>>()
+  for at, version in versions {
+    next = version.entries.map(entry => Int(entry))
+    removed = listed.filter(entry => not next.has(entry))
+    added = next.filter(entry => not listed.has(entry))
+    changes.push(listing.Delta { serial: at + 1, removed, added })
+    listed = next
+    if version.ends_page or at + 1 == versions.size {
+      replies.push(json.encode(Page<Int> { session: "a", latest: versions.size, changes }))
+      changes.clear()
+    }
+  }
+
+  if versions.is_empty() { replies.push(page(0, [])) }
+
+  copied = json.decode<List<Int>>(read_from<Int>(replies))
+  expect copied.sorted() == Set.of(listed).keys().sorted()
+}
+
 test "a feed that keeps growing is read as far as it went at first" {
   expect read_from<Int>([snapshot(1, [1]), page(3, [2]), page(9, [3])]) == "[1, 2, 3]"
 }
