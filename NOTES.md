@@ -15,6 +15,16 @@
 - **Which of two sessions is the newer?** Their names don't say. The one that first came up later in
   the run is taken to have replaced the other. If a server's copies answer from the new session and
   then from the old one, the run may fail, or report from the old one if all of a reload comes from it.
+- **Can two entries differ only in a field that's ignored,** such as an `id` or a `peer`? They're taken
+  to be one entry, so removing either removes both, with no warning. A route that's still authorized
+  could be called conflicting, or one that's still announced could drop out of the report. The
+  alternative is to compare every field, which fails on a server whose extra fields change.
+- **Should a feed be followed past its first page's `latest`?** It isn't, so that a busy feed can't keep
+  the run going forever. But if that page came from a copy that lags, a route may be called conflicting
+  though a later page showed that there was more to read. The alternative is a few more rounds.
+- **Should an empty or mistaken listing be an error?** It isn't. An empty collector or registry exits
+  with 0. So does giving the registry's URL for both, if nothing expires, since an authorization also
+  reads as an announcement. The alternative is a least size, and a field that names the kind of listing.
 
 ## Rules that must always hold
 1. One matching authorization makes my announcement valid, however many others disagree, and

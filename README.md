@@ -47,7 +47,8 @@ The collector's entries are announcements, and the registry's are authorizations
     {"block": "10.1.0.0/16", "max_length": 24, "origin": 64500, "starts": "2027-01-01T00:00:00Z", "expires": "2028-01-01T00:00:00Z"}
 
 - A listing is a set, and a change names the whole entry that it removes. It removes and then adds,
-  so a renewal is one change.
+  so a renewal is one change. Entries that differ only in an ignored field are the same entry, so a
+  server mustn't list a route once for each peer.
 - Serials go up by one. `latest` is the newest, and a page may stop short of it.
 - A server that loses its history starts a new `session`. One that has dropped the changes that were
   asked for answers 410.
@@ -76,7 +77,8 @@ Reading the servers, for both the collector and the registry:
 - The entries that are handed on all come from one load, in which every request got a readable reply
   in the end and every page fitted. That load reached a `latest` that one of its pages gave.
 - A reload isn't behind any snapshot, `latest` or change that its session gave before, and after a
-  410 it has at least one more change. It isn't from a session that a later one has replaced.
+  410 it has at least one more change. It isn't from an earlier session than the newest, going by the
+  order in which they first came up.
 - A block that's written as a bare address, with no `/`, is refused.
 - Every call tells the HTTP client to refuse a reply of more than 1 GiB.
 
@@ -92,6 +94,7 @@ The command:
 - The requests themselves: which server and path they go to, `no-cache`, the retries, that redirects
   aren't followed, and the waits between reloads. Also that other malformed entries are refused.
 - That the period includes its last moment and not its first, which the proofs take as its definition.
+- How long a report takes, on a million routes and on crowded blocks.
 - The report's text, including which figure goes in which row, and the exit codes.
 
 The judging and the totals are also compared with two independent models on generated networks. The
@@ -99,6 +102,6 @@ command runs against fake servers that fail, stall and lose changes, and over re
 uses https.
 
 ## What can't be checked
-A reload is only compared with what the server has said in this run. If every reply comes from a copy
-of the server that lags behind, nothing shows it. NOTES.md says which of two sessions is taken to be
-the newer.
+A reload is only compared with what the server has said in this run. If the snapshot and the
+feed's first page come from a copy of the server that lags behind, the report may be as old as that
+copy, with no warning. NOTES.md says which of two sessions is taken to be the newer.
