@@ -51,8 +51,9 @@ shared type Servers {
   collector: FakeListing<Announcement>,
   registry: FakeListing<Authorization>,
   requests: List<PeerRequest> = [],
-  redirect: Int? = none,    // the status that sends the next request back to the same place
+  redirect: Int? = none,  // the status that sends the next request back to the same place
   hiccups: List<Int> = [],  // the status for each of the next requests, or 200 to answer it
+  scripts: Map<Text, List<Text>> = Map(),  // a server's replies in turn, in place of its listing
 }
 
 Servers is Peers {
@@ -68,7 +69,10 @@ Servers is Peers {
     status = if @hiccups.is_empty() { 200 } else { @hiccups.remove(0) }
     if status != 200 { return FakeResponse { status } }
 
-    if request.peer == "collector" {
+    if edit @scripts.get(request.peer) is some(replies) {
+      expect not replies.is_empty()
+      FakeResponse { body: replies.remove(0) }
+    } else if request.peer == "collector" {
       @collector.respond(request)
     } else {
       @registry.respond(request)
@@ -317,5 +321,92 @@ test "a bad command line exits with 2" {
       exit_code: 2,
       stderr: "routewatch: --collector has to be an http:// or https:// URL\n",
     }
+  })
+}
+
+// ## Doubtful listings
+
+// OWN authorizes exactly the route, and OTHER alone would make it conflict.
+const route = `{"block":"10.1.0.0/16","origin":64501}`
+const dates = `"starts":"2027-01-01T00:00:00Z","expires":"2028-01-01T00:00:00Z"`
+const own: Text = `{"block":"10.1.0.0/16","max_length":16,"origin":64501,` + dates + "\}"
+const other: Text = `{"block":"10.0.0.0/8","max_length":8,"origin":64500,` + dates + "\}"
+
+fn with_fields(entry: Str, fields: Str) -> Text { entry.replace("\}", ",{fields}\}") }
+
+fn snapshot(serial: Int, entries: [Text]) -> Text {
+  "\{\"session\":\"a\",\"serial\":{serial},\"entries\":[{entries.join(",")}]\}"
+}
+
+fn change(serial: Int, removed: Str = "", added: Str = "") -> Text {
+  "\{\"serial\":{serial},\"removed\":[{removed}],\"added\":[{added}]\}"
+}
+
+fn page(latest: Int, change_on_it: Str = "") -> Text {
+  "\{\"session\":\"a\",\"latest\":{latest},\"changes\":[{change_on_it}]\}"
+}
+
+// The replies of a server whose feed has no changes.
+fn listing_of(entries: [Text]) -> List<Text> { [snapshot(1, entries), page(1)] }
+
+// Runs the command, and expects the server to be asked for just these replies. Otherwise the
+// collector lists only the route, and the registry only OWN.
+fn routewatch_given(server: Str, replies: [Text]) -> CommandResult {
+  Peers.scripts["collector"] = listing_of([route])
+  Peers.scripts["registry"] = listing_of([own])
+  Peers.scripts[server] = replies
+  run = routewatch()
+  expect Peers.scripts[server] == []
+  run
+}
+
+fn says_route_is_valid(run: CommandResult) -> Bool {
+  run.exit_code == 0 and run.stdout.contains("Valid:\n  10.1.0.0/16  AS64501  valid\n\n")
+}
+
+const first_copy = with_fields(own, `"id":1`)
+const second_copy = with_fields(own, `"id":2`)
+
+const losing_a_copy: List<Text> = [
+  snapshot(1, [other, first_copy, second_copy]),
+  page(2, change(2, removed: first_copy)),
+]
+
+test "a route stays valid when one of two copies of its authorization is removed" {
+  with_servers(() => {
+    run = routewatch_given("registry", losing_a_copy + [snapshot(2, [other, second_copy]), page(2)])
+    expect says_route_is_valid(run)
+    expect run.stderr
+      == "reloading the registry, since change 2 removes an entry that's listed more than once\n"
+  })
+}
+
+test "a route stays in the report when one of two peers withdraws it" {
+  with_servers(() => {
+    (first, second) = (with_fields(route, `"peer":1`), with_fields(route, `"peer":2`))
+    run = routewatch_given("collector", [
+      snapshot(1, [first]),
+      page(3, change(2, added: second)),
+      page(3, change(3, removed: first)),
+      snapshot(3, [second]),
+      page(3),
+    ])
+    expect says_route_is_valid(run)
+    expect run.stderr
+      == "reloading the collector, since change 3 removes an entry that's listed more than once\n"
+  })
+}
+
+test "there's no report if every load loses one of two copies" {
+  with_servers(() => {
+    run = routewatch_given("registry", List.filled(4, losing_a_copy).flat_map(load => load))
+    expect gave_up(run) and run.stderr.count("reloading the registry") == 3
+  })
+}
+
+test "a doubled entry that nothing removes causes no reload" {
+  with_servers(() => {
+    run = routewatch_given("registry", listing_of([other, first_copy, second_copy]))
+    expect says_route_is_valid(run) and run.stderr == ""
   })
 }
