@@ -33,28 +33,52 @@ test "the feed is read a page at a time" {
 
 type Entry = Int where 0 <= it < 5
 
-// The server's whole listing after one change, and whether that change is the last on its page.
-data Version { entries: List<Entry>, ends_page: Bool }
+// The server's whole listing after one change, which may have an entry several times. The change
+// also removes and adds back the `renewed` copies, and may be the last on its page.
+data Version { entries: List<Entry>, renewed: List<Entry>, ends_page: Bool }
 
-test "the copy ends up as the server's listing, however the feed is cut into pages" (
+// Takes out one copy for each of `gone`, if there's one left.
+fn without(entries: [Int], gone: [Int]) -> List<Int> {
+  var left = copy entries
+  for entry in gone {
+    if left.find(entry) is some(at) { _ = left.remove(at) }
+  }
+
+  left
+}
+
+test "the copy ends up as the server's listing, whatever it doubles and however its feed is cut" (
   first: List<Entry>,
   versions: List<Version>,
 ) {
   var listed = first.map(entry => Int(entry))
   var replies: List<Text> = [snapshot(0, listed)], changes = List<listing.Delta<Int>>()
+  var snapshot_serial = 0, reloads = 0, is_in_doubt = false
   for at, version in versions {
     next = version.entries.map(entry => Int(entry))
-    removed = listed.filter(entry => not next.has(entry))
-    added = next.filter(entry => not listed.has(entry))
-    changes.push(listing.Delta { serial: at + 1, removed, added })
+    kept = without(listed, without(listed, next) + version.renewed.map(entry => Int(entry)))
+    removed = without(listed, kept)
+    if removed.any(gone => listed.count(entry => entry == gone) > 1) { is_in_doubt = true }
+
+    changes.push(listing.Delta { serial: at + 1, removed, added: without(next, kept) })
     listed = next
-    if version.ends_page or at + 1 == versions.size {
-      replies.push(json.encode(Page<Int> { session: "a", latest: versions.size, changes }))
-      changes.clear()
+    if not version.ends_page and at + 1 < versions.size { continue }
+
+    replies.push(json.encode(Page<Int> { session: "a", latest: versions.size, changes }))
+    changes.clear()
+    if not is_in_doubt { continue }
+    if reloads == 3 {
+      expect read_from<Int>(replies).contains("still has a gap after 3 reloads")
+      return
     }
+
+    snapshot_serial = at + 1
+    replies.push(snapshot(snapshot_serial, listed))
+    reloads += 1
+    is_in_doubt = false
   }
 
-  if versions.is_empty() { replies.push(page(0, [])) }
+  if snapshot_serial == versions.size { replies.push(page(versions.size, [])) }
 
   copied = json.decode<List<Int>>(read_from<Int>(replies))
   expect copied.sorted() == Set.of(listed).keys().sorted()
