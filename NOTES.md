@@ -15,10 +15,6 @@
 - **Which of two sessions is the newer?** Their names don't say. The one that first came up later in
   the run is taken to have replaced the other. If a server's copies answer from the new session and
   then from the old one, the run may fail, or report from the old one if all of a reload comes from it.
-- **Can two entries differ only in a field that's ignored,** such as an `id` or a `peer`? They're taken
-  to be one entry, so removing either removes both, with no warning. A route that's still authorized
-  could be called conflicting, or one that's still announced could drop out of the report. The
-  alternative is to compare every field, which fails on a server whose extra fields change.
 - **Should a feed be followed past its first page's `latest`?** It isn't, so that a busy feed can't keep
   the run going forever. But if that page came from a copy that lags, a route may be called conflicting
   though a later page showed that there was more to read. The alternative is a few more rounds.
@@ -37,6 +33,8 @@
    valid at that time. If there is such a route, I'm told.
 5. No total counts an address twice, or leaves one out.
 6. If a server fails or sends nonsense, I get an error, and never a report made from part of the data.
+7. My route is never called conflicting, or left out, because one of two copies of an entry was
+   removed.
 
 ## Other rules
 - An authorization is in force from `starts`, up to but not at `expires`, by this machine's clock. One
@@ -57,8 +55,9 @@
   `latest`, and as far as any snapshot, `latest` or change that the session gave before a reload.
   After a 410, it's read at least one change past the serial that was asked about.
 - A gap is a serial that's skipped, repeated or held back, a new session or one that's been replaced,
-  a feed that's behind what we've seen, a 410, or the removal of an entry that isn't listed. Adding
-  one that's listed is not.
+  a feed that's behind what we've seen, a 410, or the removal of an entry that isn't listed or is
+  doubled, even to renew it. Adding one that's listed is not.
+- A change that adds the same entry twice doubles it. A reload starts afresh on what's doubled.
 - A gap in the collector's feed is treated as one in the registry's. Each reload is noted on standard
   error.
 - One malformed entry fails the run, such as a block with no length or with bits set after its prefix,

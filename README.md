@@ -46,9 +46,13 @@ The collector's entries are announcements, and the registry's are authorizations
     {"block": "10.1.2.0/24", "origin": 64500}
     {"block": "10.1.0.0/16", "max_length": 24, "origin": 64500, "starts": "2027-01-01T00:00:00Z", "expires": "2028-01-01T00:00:00Z"}
 
-- A listing is a set, and a change names the whole entry that it removes. It removes and then adds,
-  so a renewal is one change. Entries that differ only in an ignored field are the same entry, so a
-  server mustn't list a route once for each peer.
+- A change names the whole entry that it removes. It removes and then adds, so a renewal is one
+  change.
+- Entries that differ only in an ignored field, such as an `id` or a `peer`, are the same entry. It's
+  *doubled* once a snapshot lists it more than once, or a change adds it when it's already there, and
+  it still counts once. The command doesn't guess whether a copy remains, so a change that removes a
+  doubled entry is a gap. A server that makes such a change after each of four snapshots in a row gets
+  no report, as may a busy collector that lists a route once for each peer.
 - Serials go up by one. `latest` is the newest, and a page may stop short of it.
 - A server that loses its history starts a new `session`. One that has dropped the changes that were
   asked for answers 410.
@@ -73,7 +77,8 @@ The totals:
 
 Reading the servers, for both the collector and the registry:
 - A change from a feed is applied only if it's the very next one of the same session, and then
-  exactly.
+  exactly. It's never applied if it removes a doubled entry. So if a server counts its copies, the
+  snapshot and each change leave an entry listed exactly when a copy of it is left.
 - The entries that are handed on all come from one load, in which every request got a readable reply
   in the end and every page fitted. That load reached a `latest` that one of its pages gave.
 - A reload isn't behind any snapshot, `latest` or change that its session gave before, and after a

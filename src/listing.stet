@@ -25,6 +25,7 @@ pub type Gap =
   | went_back(have: Serial, latest: Serial)
   | missing(after: Serial)
   | removes_unknown(serial: Serial)
+  | removes_doubled(serial: Serial)
 
 Gap is Shown {
   fn text(self) -> LogLine {
@@ -34,6 +35,7 @@ Gap is Shown {
       :went_back(have, latest) => "the feed ends at serial {latest}, before {have}"
       :missing(after) => "the change after serial {after} is missing"
       :removes_unknown(serial) => "change {serial} removes an entry that isn't listed"
+      :removes_doubled(serial) => "change {serial} removes an entry that's listed more than once"
     }
   }
 }
@@ -42,20 +44,50 @@ pub type Listing<T: Key> {
   pub readonly session: Text,
   pub readonly serial: Serial,
   pub readonly entries: Set<T>,
+  // The entries that the server has listed more than once. Those may be copies that differ in a
+  // field that we ignore, or mere repeats, so a removal doesn't say whether one is left.
+  doubled: Set<T> = Set(),
 }
+
+// Whether this is right about a server that has so many copies of the entry.
+spec fn Listing.agrees<T: Key>(self, entry: T, copies: Int) -> Bool {
+  @entries.has(entry) == (copies > 0) and @doubled.has(entry) == (copies > 1)
+}
+
+spec fn copies_in<T: Key>(entries: [T], entry: T) -> Int { entries.count(each => each == entry) }
 
 pub fn Listing.new<T: Key + Copy + Owned>(snapshot: Snapshot<T>) -> Listing<T> {
   claim result.session == snapshot.session, result.serial == snapshot.serial
   claim every entry: T { result.entries.has(entry) == snapshot.entries.has(entry) }
+  claim every entry: T { result.agrees(entry, copies_in(snapshot.entries, entry)) }
 
-  Listing { session: snapshot.session, serial: snapshot.serial, entries: Set.of(snapshot.entries) }
+  var listing = Listing<T> { session: snapshot.session, serial: snapshot.serial, entries: Set() }
+  listing.entries.reserve(snapshot.entries.size)
+  listing.add(snapshot.entries)
+  listing
+}
+
+fn Listing.add<T: Key + Copy + Owned>(edit self, added: [T]) {
+  claim @session == old @session, @serial == old @serial
+  claim every entry: T {
+    @entries.has(entry) == ((old @entries).has(entry) or added.has(entry))
+  }
+
+  claim every entry: T {
+    copies = copies_in(added, entry) + if (old @entries).has(entry) { 1 } else { 0 }
+    @doubled.has(entry) == ((old @doubled).has(entry) or copies > 1)
+  }
+
+  for entry in added {
+    if not @entries.add(entry) { @doubled.add(entry) }
+  }
 }
 
 fn Listing.apply<T: Key + Copy + Owned>(edit self, delta: Delta<T>) {
   // Only the very next change is taken, and only if it fits what's listed.
   claim succeeds
     == (delta.serial == old @serial + 1
-      and every gone in delta.removed { (old @entries).has(gone) })
+      and every gone in delta.removed { (old @entries).has(gone) and not (old @doubled).has(gone) })
   claim @session == old @session
   claim if succeeds { @serial == delta.serial }
   claim if succeeds {
@@ -65,8 +97,19 @@ fn Listing.apply<T: Key + Copy + Owned>(edit self, delta: Delta<T>) {
     }
   }
 
+  // If the server counts its copies, an entry is listed here for as long as one of them is left.
+  claim if succeeds {
+    every entry: T, copies: Int {
+      left = copies - copies_in(delta.removed, entry)
+      if (old self).agrees(entry, copies) and left >= 0 {
+        @agrees(entry, left + copies_in(delta.added, entry))
+      }
+    }
+  }
+
   if delta.serial - 1 != @serial { fail Gap.missing(@serial) }
   if not delta.removed.all(gone => @entries.has(gone)) { fail Gap.removes_unknown(delta.serial) }
+  if delta.removed.any(gone => @doubled.has(gone)) { fail Gap.removes_doubled(delta.serial) }
 
   spec before = @entries
   for at, gone in delta.removed {
@@ -77,7 +120,7 @@ fn Listing.apply<T: Key + Copy + Owned>(edit self, delta: Delta<T>) {
     @entries.swap_remove(gone)
   }
 
-  @entries.extend(delta.added)
+  @add(delta.added)
   @serial = delta.serial
 }
 

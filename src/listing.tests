@@ -1,6 +1,7 @@
-// Returns the entries after a copy of [1, 2] at serial 7 has followed one page.
+// Returns the entries after a copy of [1, 2] at serial 7, in which 2 is doubled, has followed one
+// page.
 fn after_page(latest: Serial, changes: [Delta<Int>], session: Str = "a") -> List<Int> {
-  var listing = Listing.new(Snapshot<Int> { session: "a", serial: 7, entries: [1, 2, 1] })
+  var listing = Listing.new(Snapshot<Int> { session: "a", serial: 7, entries: [2, 1, 2] })
   listing.follow(Page { session, latest, changes })
   listing.entries.keys().sorted()
 }
@@ -16,6 +17,23 @@ test "changes are applied in order" {
 
 test "a change removes before it adds, and a listing has each entry once" {
   expect after_page(8, [delta(8, removed: [1, 1], added: [1, 2])]) == [1, 2]
+}
+
+test "removing a doubled entry is a gap, even to renew it" {
+  expect after_page(8, [delta(8, removed: [2])]) fails Gap.removes_doubled(8)
+  expect after_page(8, [delta(8, removed: [2, 2])]) fails Gap.removes_doubled(8)
+  expect after_page(8, [delta(8, removed: [2], added: [2])]) fails Gap.removes_doubled(8)
+}
+
+test "a change doubles an entry that's there already, or that it adds twice" {
+  expect after_page(9, [delta(8, added: [1]), delta(9, removed: [1])]) fails Gap.removes_doubled(9)
+  expect after_page(9, [delta(8, added: [3, 3]), delta(9, removed: [3])]) fails Gap.removes_doubled(
+    9
+  )
+}
+
+test "a renewal doubles nothing" {
+  expect after_page(9, [delta(8, removed: [1], added: [1]), delta(9, removed: [1])]) == [2]
 }
 
 test "a serial that's skipped, repeated or out of order is a gap" {
