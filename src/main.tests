@@ -410,3 +410,28 @@ test "a doubled entry that nothing removes causes no reload" {
     expect says_route_is_valid(run) and run.stderr == ""
   })
 }
+
+test "a change that only a later page mentions is read" {
+  with_servers(() => {
+    run = routewatch_given("registry", [
+      snapshot(1, [other]),
+      page(3, change(2)),
+      page(4, change(3)),
+      page(4, change(4, added: own)),
+    ])
+    expect says_route_is_valid(run) and run.stderr == ""
+    expect run.stdout.contains("registry serial 4)")
+  })
+}
+
+test "a feed that's still ahead after ten more rounds gives a report and a warning" {
+  with_servers(() => {
+    (server, entry) = each(("collector", "{route}"), ("registry", "{own}"))
+    var replies: List<Text> = [snapshot(1, [entry])]
+    for after in 1..13 { replies.push(page(after + 2, change(after + 1))) }
+
+    run = routewatch_given(server, replies)
+    expect says_route_is_valid(run) and run.stdout.contains("{server} serial 13")
+    expect run.stderr == "the {server} was read to serial 13, but its feed has reached 14\n"
+  })
+}
