@@ -84,6 +84,12 @@ fn Source.load<T: Json + Key + Copy + Owned>(self, edit newest: Newest) -> Listi
     }
   }
 
+  // If any page went further than that, the user has been told.
+  claim if succeeds {
+    Log.line called
+      or every Source.get<Page<T>>(_, _) returned page { page.latest <= result.serial }
+  }
+
   // No failed call, no page and no gap is passed over.
   claim if succeeds { Source.get never failed and Listing.follow never failed }
   claim if succeeds {

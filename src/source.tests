@@ -88,6 +88,39 @@ test "a feed that keeps growing is read as far as it went at first" {
   expect read_from<Int>([snapshot(1, [1]), page(3, [2]), page(9, [3])]) == "[1, 2, 3]"
 }
 
+type Few = Int where 0 <= it <= 3
+
+// How many changes a page has after its first, and how many more it says that there are.
+data Pace { extra: Few, lead: Few }
+
+test "a growing feed is caught up with, or there's a warning after ten more rounds" (
+  first_lead: Few,
+  paces: List<Pace>,
+  usual: Pace,
+) {
+  var serial = 1, highest = 1 + first_lead
+  var pages: List<Text> = [page(highest, [1])]
+  for _ in 0..=10 {
+    goal = highest
+    while serial < goal {
+      pace = paces.get(pages.size - 1) else usual
+      serials = List.filled_by(1 + pace.extra, i => Serial(serial + 1 + i))
+      serial += serials.size
+
+      // A page may say less than the one before it, but less than the goal would be a gap.
+      latest = max(serial + pace.lead, goal)
+      pages.push(page(latest, serials))
+      highest = max(highest, latest)
+    }
+  }
+
+  expect read_from<Int>([snapshot(0, [0])] + pages) == "{List.filled_by(serial + 1, i => i)}"
+
+  warning = "the registry was read to serial {serial}, but its feed has reached {highest}"
+  expect Log.line.calls.map(call => "{call.args.s}")
+    == if serial < highest { [warning] } else { [] }
+}
+
 test "after a gap, nothing is kept from before the reload" {
   session = each("a", "b")
   gap: Text = if session == "b" {
