@@ -15,9 +15,6 @@
 - **Which of two sessions is the newer?** Their names don't say. The one that first came up later in
   the run is taken to have replaced the other. If a server's copies answer from the new session and
   then from the old one, the run may fail, or report from the old one if all of a reload comes from it.
-- **Should a feed be followed past its first page's `latest`?** It isn't, so that a busy feed can't keep
-  the run going forever. But if that page came from a copy that lags, a route may be called conflicting
-  though a later page showed that there was more to read. The alternative is a few more rounds.
 - **Should an empty or mistaken listing be an error?** It isn't. An empty collector or registry exits
   with 0. So does giving the registry's URL for both, if nothing expires, since an authorization also
   reads as an announcement. The alternative is a least size, and a field that names the kind of listing.
@@ -35,6 +32,7 @@
 6. If a server fails or sends nonsense, I get an error, and never a report made from part of the data.
 7. My route is never called conflicting, or left out, because one of two copies of an entry was
    removed.
+8. If a report is behind a `latest` that the server gave for that session, I'm told.
 
 ## Other rules
 - An authorization is in force from `starts`, up to but not at `expires`, by this machine's clock. One
@@ -54,9 +52,11 @@
 - The collector is read before the registry. Each feed is read at least as far as its first page's
   `latest`, and as far as any snapshot, `latest` or change that the session gave before a reload.
   After a 410, it's read at least one change past the serial that was asked about.
+- Each load has its own ten extra rounds. A feed that's still ahead after them has no gap, so its
+  listing is judged as it stood at the serial that was reached.
 - A gap is a serial that's skipped, repeated or held back, a new session or one that's been replaced,
-  a feed that's behind what we've seen, a 410, or the removal of an entry that isn't listed or is
-  doubled, even to renew it. Adding one that's listed is not.
+  a feed that ends before the serial that we've reached or set out for, a 410, or the removal of an
+  entry that isn't listed or is doubled, even to renew it. Adding one that's listed is not.
 - A change that adds the same entry twice doubles it. A reload starts afresh on what's doubled.
 - A gap in the collector's feed is treated as one in the registry's. Each reload is noted on standard
   error.

@@ -53,7 +53,10 @@ The collector's entries are announcements, and the registry's are authorizations
   it still counts once. The command doesn't guess whether a copy remains, so a change that removes a
   doubled entry is a gap. A server that makes such a change after each of four snapshots in a row gets
   no report, as may a busy collector that lists a route once for each peer.
-- Serials go up by one. `latest` is the newest, and a page may stop short of it.
+- Serials go up by one. `latest` is the newest, and a page may stop short of it. The command sets
+  out for the first page's `latest`. Once it's there, it sets out again for the highest that the pages
+  have given, at most ten times. If the feed is still ahead, there's the usual report and exit code,
+  and a line on standard error gives the server, the serial reached and that `latest`.
 - A server that loses its history starts a new `session`. One that has dropped the changes that were
   asked for answers 410.
 - A reply has to be under 1 GiB, before and after any gzip is undone.
@@ -80,7 +83,8 @@ Reading the servers, for both the collector and the registry:
   exactly. It's never applied if it removes a doubled entry. So if a server counts its copies, the
   snapshot and each change leave an entry listed exactly when a copy of it is left.
 - The entries that are handed on all come from one load, in which every request got a readable reply
-  in the end and every page fitted. That load reached a `latest` that one of its pages gave.
+  in the end and every page fitted. That load reached a `latest` that one of its pages gave. If
+  it didn't reach them all, it wrote a line to standard error.
 - A reload isn't behind any snapshot, `latest` or change that its session gave before, and after a
   410 it has at least one more change. It isn't from an earlier session than the newest, going by the
   order in which they first came up.
@@ -96,6 +100,7 @@ The command:
   proofs about reading would also hold of a program that always gave up.
 - That the copy ends up with just the snapshot's entries and the feed's changes. The proofs cover the
   snapshot and each change, but not the whole series.
+- That a growing feed is followed for ten more rounds and no further, and what the warning says.
 - The requests themselves: which server and path they go to, `no-cache`, the retries, that redirects
   aren't followed, and the waits between reloads. Also that other malformed entries are refused.
 - That the period includes its last moment and not its first, which the proofs take as its definition.
@@ -107,6 +112,6 @@ command runs against fake servers that fail, stall and lose changes, and over re
 uses https.
 
 ## What can't be checked
-A reload is only compared with what the server has said in this run. If the snapshot and the
-feed's first page come from a copy of the server that lags behind, the report may be as old as that
+A listing is only compared with what the server has said in this run. If the snapshot and every page
+that's read come from a copy of the server that lags behind, the report may be as old as that
 copy, with no warning. NOTES.md says which of two sessions is taken to be the newer.

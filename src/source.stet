@@ -9,6 +9,7 @@ import ./newest { Newest }
 import ./routes { Announcement, Authorization }
 
 const max_reloads = 3
+const max_extra_rounds = 10  // how often one load may set out again for a higher `latest`
 
 pub type Source { name: LogLine, api: web.Client }
 
@@ -108,18 +109,34 @@ fn Source.load<T: Json + Key + Copy + Owned>(self, edit newest: Newest) -> Listi
   var page = @next_page(loaded, edit newest)
   loaded.follow(page)
 
-  // The goal is fixed here, or a busy feed could keep us reading forever.
-  goal = newest.goal(loaded.session)
-  while loaded.serial < goal {
+  // A round's goal is fixed and the rounds are few, or a busy feed could keep us reading forever.
+  var goal = newest.goal(loaded.session), extra_rounds = 0
+  loop {
     invariant not (old newest).is_ahead_of(loaded.session, goal)
+    invariant every Source.get<Page<T>>(_, _) returned seen {
+      seen.session == loaded.session and newest.knows_page(seen)
+    }
 
-    if page.latest < goal { fail Gap.went_back(goal, page.latest) }
+    invariant any Source.get<Page<T>>(_, _) returned seen {
+      seen.session == loaded.session and seen.latest <= goal
+    }
+
+    if loaded.serial >= goal {
+      goal = newest.goal(loaded.session)
+      if loaded.serial >= goal { return loaded }
+      if extra_rounds == max_extra_rounds {
+        Log.line("the {@name} was read to serial {loaded.serial}, but its feed has reached {goal}")
+        return loaded
+      }
+
+      extra_rounds += 1
+    } else if page.latest < goal {
+      fail Gap.went_back(goal, page.latest)
+    }
 
     page = @next_page(loaded, edit newest)
     loaded.follow(page)
   }
-
-  loaded
 }
 
 // Returns the server's entries, reloading them whenever the feed has a gap.

@@ -84,8 +84,20 @@ test "the copy ends up as the server's listing, whatever it doubles and however 
   expect copied.sorted() == Set.of(listed).keys().sorted()
 }
 
-test "a feed that keeps growing is read as far as it went at first" {
-  expect read_from<Int>([snapshot(1, [1]), page(3, [2]), page(9, [3])]) == "[1, 2, 3]"
+test "a feed is read on to the highest latest, even if the last page gave a lower one" {
+  replies = [snapshot(1, [1]), page(4, [2]), page(6, [3]), page(4, [4]), page(6, [5, 6])]
+  expect read_from<Int>(replies) == "[1, 2, 3, 4, 5, 6]"
+}
+
+test "a feed that then stays behind that latest has a gap" {
+  first: List<Text> = [snapshot(1, [1]), page(3, [2]), page(5, [3]), page(3, [])]
+  expect read_from<Int>(first + [snapshot(5, [5]), page(5, [])]) == "[5]"
+}
+
+test "a reload has ten more rounds of its own" {
+  first = [snapshot(1, [1])] + List.filled_by(11, i => page(i + 3, [i + 2])) + ["410"]
+  second = [snapshot(20, [20])] + List.filled_by(12, i => page(i + 22, [i + 21]))
+  expect read_from<Int>(first + second).ends_with("31, 32]")
 }
 
 type Few = Int where 0 <= it <= 3
