@@ -435,3 +435,28 @@ test "a feed that's still ahead after ten more rounds gives a report and a warni
     expect run.stderr == "the {server} was read to serial 13, but its feed has reached 14\n"
   })
 }
+
+test "an empty listing gives an error, with no report and no reload" {
+  with_servers(() => {
+    (server, entry) = each(("collector", "{route}"), ("registry", "{own}"))
+    emptied: List<Text> = [snapshot(1, [entry]), page(2, change(2, removed: entry))]
+    expect routewatch_given(server, each(listing_of([]), emptied))
+      == CommandResult { exit_code: 3, stderr: "routewatch: the {server}'s listing is empty\n" }
+  })
+}
+
+test "an empty snapshot is fine if the feed adds to it" {
+  with_servers(() => {
+    (server, entry) = each(("collector", "{route}"), ("registry", "{own}"))
+    run = routewatch_given(server, [snapshot(1, []), page(2, change(2, added: entry))])
+    expect says_route_is_valid(run) and run.stderr == ""
+  })
+}
+
+test "a listing that's empty when its rounds run out gives no report either" {
+  with_servers(() => {
+    growing = List.filled_by(12, i => page(i + 3, change(i + 2)))
+    run = routewatch_given(each("collector", "registry"), [snapshot(1, [])] + growing)
+    expect gave_up(run) and run.stderr.contains("listing is empty")
+  })
+}
