@@ -51,6 +51,9 @@ fn run(options: Options) -> Bool {
       and after Source.authorizations(_) returned _ { Clock.now returned period.now }
   }
 
+  // An empty listing would look like an all-clear.
+  claim before audit(routes, authorizations, _) { routes.size > 0 and authorizations.size > 0 }
+
   claim before audit(_, _, period) { period.until == period.now + 24h * options.days }
 
   // Nothing is printed until then, and the answer is that of the findings that were reported.
