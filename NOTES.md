@@ -15,9 +15,8 @@
 - **Which of two sessions is the newer?** Their names don't say. The one that first came up later in
   the run is taken to have replaced the other. If a server's copies answer from the new session and
   then from the old one, the run may fail, or report from the old one if all of a reload comes from it.
-- **Should an empty or mistaken listing be an error?** It isn't. An empty collector or registry exits
-  with 0. So does giving the registry's URL for both, if nothing expires, since an authorization also
-  reads as an announcement. The alternative is a least size, and a field that names the kind of listing.
+- **Should a mistaken listing be an error?** It isn't. Giving the registry's URL for both exits with 0
+  if nothing expires, since an authorization also reads as an announcement.
 
 ## Rules that must always hold
 1. One matching authorization makes my announcement valid, however many others disagree, and
@@ -33,6 +32,7 @@
 7. My route is never called conflicting, or left out, because one of two copies of an entry was
    removed.
 8. If a report is behind a `latest` that the server gave for that session, I'm told.
+9. I never get exit 0 from an empty listing.
 
 ## Other rules
 - An authorization is in force from `starts`, up to but not at `expires`, by this machine's clock. One
@@ -60,6 +60,7 @@
 - A change that adds the same entry twice doubles it. A reload starts afresh on what's doubled.
 - A gap in the collector's feed is treated as one in the registry's. Each reload is noted on standard
   error.
+- An empty listing isn't reloaded. It's an error even if its feed is still ahead after the ten rounds.
 - One malformed entry fails the run, such as a block with no length or with bits set after its prefix,
   or a `max_length` that's shorter than the block's prefix or longer than an address.
 - A call that gets no answer, or a 429, 500, 502, 503 or 504, is tried three times in all, however

@@ -25,7 +25,7 @@ one call may take (60s).
 | 0 | No route needs attention. Some may be uncovered. |
 | 1 | A route is conflicting, or will become so or stop being valid in the period. |
 | 2 | The command line is wrong. |
-| 3 | A listing couldn't be read or caught up, so there's no report. |
+| 3 | A listing couldn't be read or caught up, or was empty once it had caught up, so there's no report. |
 | 4 | The report couldn't be written. |
 
 A million routes and 700,000 authorizations took about 7 s and 550 MB. The slowest case is a block
@@ -94,6 +94,7 @@ Reading the servers, for both the collector and the registry:
 The command:
 - It reads the announcements, then the authorizations, then the clock. It judges just those entries,
   from that moment until exactly `--days` later.
+- It never judges an empty listing.
 
 ## What's only tested
 - That a healthy server's listing is accepted, and that a gap is mended if a reload can mend it. The

@@ -15,6 +15,7 @@ pub type Source { name: LogLine, api: web.Client }
 
 // A listing that has caught up with its feed. Only `Source.read` makes one.
 pub type Current<T> { pub readonly serial: Serial, pub readonly entries: List<T> }
+  claim @entries.size > 0
 
 pub type Unavailable { pub readonly message: LogLine }
 
@@ -179,6 +180,11 @@ fn Source.read<T: Json + Key + Copy + Owned>(self) -> Current<T> fails Unavailab
 
       reloads += 1
       continue
+    }
+
+    // The server may have lost its data, and a report would find nothing wrong.
+    if loaded.entries.is_empty() {
+      fail Unavailable { message: "the {@name}'s listing is empty" }
     }
 
     return Current { serial: loaded.serial, entries: loaded.entries.keys() }

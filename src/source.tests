@@ -80,8 +80,12 @@ test "the copy ends up as the server's listing, whatever it doubles and however 
 
   if snapshot_serial == versions.size { replies.push(page(versions.size, [])) }
 
-  copied = json.decode<List<Int>>(read_from<Int>(replies))
-  expect copied.sorted() == Set.of(listed).keys().sorted()
+  outcome = read_from<Int>(replies)
+  if listed.is_empty() {
+    expect outcome == "the registry's listing is empty"
+  } else {
+    expect json.decode<List<Int>>(outcome).sorted() == Set.of(listed).keys().sorted()
+  }
 }
 
 test "a feed is read on to the highest latest, even if the last page gave a lower one" {
@@ -265,5 +269,5 @@ test "two spellings of a block are one entry" {
   expect read_from<Announcement>([
     listed,
     `{"session":"a","latest":2,"changes":[` + withdrawal + "]\}",
-  ]) == "[]"
+  ]) == "the registry's listing is empty"
 }
