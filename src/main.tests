@@ -460,3 +460,49 @@ test "a listing that's empty when its rounds run out gives no report either" {
     expect gave_up(run) and run.stderr.contains("listing is empty")
   })
 }
+
+test "the same URL for both servers is refused" {
+  with_servers(() => {
+    run = run_command(
+      each(
+        "--collector http://127.0.0.1:1/registry --registry http://127.0.0.1:1/registry",
+        "--collector http://127.0.0.1:1/registry/ --registry http://127.0.0.1:1/registry",
+        "--days 7 --registry https://127.0.0.1:1/ --collector https://127.0.0.1:1",
+      )
+    )
+    expect run == CommandResult {
+      exit_code: 2,
+      stderr: "routewatch: --collector and --registry are the same URL\n",
+    }
+  })
+}
+
+test "a URL that's below the other isn't the same" {
+  with_servers(() => {
+    run = run_command(
+      "--collector http://127.0.0.1:1/data/routes --registry http://127.0.0.1:1/data"
+    )
+    expect gave_up(run) and run.stderr.contains("can't read the collector")
+  })
+}
+
+test "a collector that gives an authorization anywhere is refused" {
+  with_servers(() => {
+    replies: List<Text> = each(
+      [snapshot(1, [own])],
+      [snapshot(1, [route, other])],
+      [snapshot(1, [route]), page(2, change(2, added: own))],
+      [snapshot(1, [route]), page(2, change(2, removed: own))],
+    )
+    run = routewatch_given("collector", replies)
+    expect gave_up(run) and run.stderr.starts_with("routewatch: can't read the collector")
+    expect run.stderr.contains("looks like an authorization")
+  })
+}
+
+test "a route with a max_length and no dates is still a route" {
+  with_servers(() => {
+    run = routewatch_given("collector", listing_of([with_fields(route, `"max_length":24`)]))
+    expect says_route_is_valid(run) and run.stderr == ""
+  })
+}
