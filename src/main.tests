@@ -477,6 +477,16 @@ test "the same URL for both servers is refused" {
   })
 }
 
+test "one server isn't asked anything in both roles, however many slashes end its URL" {
+  with_servers(() => {
+    url = "{peer_address(each("collector", "registry"))}{each("", "/data")}"
+    (first, second) = (url + "/".repeat(each(0..3)), url + "/".repeat(each(0..3)))
+    run = run_command("--collector {first} --registry {second}")
+    expect run.exit_code == 2 and run.stdout == "" and run.stderr.contains("same")
+    expect Peers.requests.is_empty()
+  })
+}
+
 test "a URL that's below the other isn't the same" {
   with_servers(() => {
     run = run_command(

@@ -263,6 +263,27 @@ test "a change can't leave out a block's length either" {
   expect read_from<Announcement>([announcing("10.0.0.0/32"), feed]).starts_with("can't read")
 }
 
+test "a collector's entry is refused exactly when it has all of an authorization's fields" {
+  var fields: List<Text> = [`"block":"10.0.0.0/16"`, `"origin":1`]
+  for (name, usual) in [
+    ("max_length", "24"),
+    ("starts", `"2027-01-01T00:00:00Z"`),
+    ("expires", `"2028-01-01T00:00:00Z"`),
+  ] {
+    value = each("", usual, "null", `{"odd":[-1]}`)
+    if value != "" { fields.insert(1, "\"{name}\":{value}") }
+  }
+
+  entry = "\{{fields.join(",")}\}"
+  listed = `{"session":"a","serial":1,"entries":[` + entry + "]\}"
+  if fields.size == 5 {
+    expect read_from<Announcement>([listed]).contains("looks like an authorization")
+  } else {
+    expect read_from<Announcement>([listed, page(1, [])])
+      == read_from<Announcement>([announcing("10.0.0.0/16"), page(1, [])])
+  }
+}
+
 test "two spellings of a block are one entry" {
   listed = `{"session":"a","serial":1,"entries":[{"block":"2001:DB8:0::/32","origin":1}]}`
   withdrawal = `{"serial":2,"removed":[{"block":"2001:db8::/32","origin":1}],"added":[]}`
