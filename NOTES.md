@@ -15,8 +15,6 @@
 - **Which of two sessions is the newer?** Their names don't say. The one that first came up later in
   the run is taken to have replaced the other. If a server's copies answer from the new session and
   then from the old one, the run may fail, or report from the old one if all of a reload comes from it.
-- **Should a mistaken listing be an error?** It isn't. Giving the registry's URL for both exits with 0
-  if nothing expires, since an authorization also reads as an announcement.
 
 ## Rules that must always hold
 1. One matching authorization makes my announcement valid, however many others disagree, and
@@ -32,7 +30,7 @@
 7. My route is never called conflicting, or left out, because one of two copies of an entry was
    removed.
 8. If a report is behind a `latest` that the server gave for that session, I'm told.
-9. I never get exit 0 from an empty listing.
+9. I never get exit 0 from an empty listing, or from authorizations read as announcements.
 
 ## Other rules
 - An authorization is in force from `starts`, up to but not at `expires`, by this machine's clock. One
@@ -63,6 +61,8 @@
 - An empty listing isn't reloaded. It's an error even if its feed is still ahead after the ten rounds.
 - One malformed entry fails the run, such as a block with no length or with bits set after its prefix,
   or a `max_length` that's shorter than the block's prefix or longer than an address.
+- A collector's entry has `max_length`, `starts` or `expires` whatever the value is, even null. Giving
+  one of them twice is malformed, as it is for `block` and `origin`.
 - A call that gets no answer, or a 429, 500, 502, 503 or 504, is tried three times in all, however
   many calls failed before it. A `Retry-After` is waited for, unless a call's waits would come to more
   than about three times `--timeout` (and 30 s). Then the run fails at once.

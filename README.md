@@ -24,7 +24,7 @@ one call may take (60s).
 |-|-|
 | 0 | No route needs attention. Some may be uncovered. |
 | 1 | A route is conflicting, or will become so or stop being valid in the period. |
-| 2 | The command line is wrong. |
+| 2 | The command line is wrong, or gives the same URL twice, apart from slashes at the end. |
 | 3 | A listing couldn't be read or caught up, or was empty once it had caught up, so there's no report. |
 | 4 | The report couldn't be written. |
 
@@ -46,6 +46,8 @@ The collector's entries are announcements, and the registry's are authorizations
     {"block": "10.1.2.0/24", "origin": 64500}
     {"block": "10.1.0.0/16", "max_length": 24, "origin": 64500, "starts": "2027-01-01T00:00:00Z", "expires": "2028-01-01T00:00:00Z"}
 
+- A collector's entry that has all of `max_length`, `starts` and `expires` looks like an
+  authorization, and is refused. One or two of them are ignored.
 - A change names the whole entry that it removes. It removes and then adds, so a renewal is one
   change.
 - Entries that differ only in an ignored field, such as an `id` or a `peer`, are the same entry. It's
@@ -104,6 +106,7 @@ The command:
 - That a growing feed is followed for ten more rounds and no further, and what the warning says.
 - The requests themselves: which server and path they go to, `no-cache`, the retries, that redirects
   aren't followed, and the waits between reloads. Also that other malformed entries are refused.
+- That authorizations aren't read as announcements, and that one URL can't be given for both servers.
 - That the period includes its last moment and not its first, which the proofs take as its definition.
 - How long a report takes, on a million routes and on crowded blocks.
 - The report's text, including which figure goes in which row, and the exit codes.

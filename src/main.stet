@@ -69,6 +69,9 @@ fn run(options: Options) -> Bool {
 
   collector = source_at("collector", options.collector, options.timeout)
   registry = source_at("registry", options.registry, options.timeout)
+  if options.collector.text().trim_end_chars("/") == options.registry.text().trim_end_chars("/") {
+    fail Failure.bad_option("--collector and --registry are the same URL")
+  }
 
   // The registry is read second. Operators authorize a route before they announce it, so an older
   // copy of the registry could make a new route look invalid.

@@ -1,11 +1,31 @@
 // Announcements, authorizations, and the rule that says whether one backs the other (RFC 6811).
-import json { Json }
+import json { Json, RawJson }
 import ./blocks { Block, address_bits }
 
 // A network's autonomous system number.
 pub type Asn = u32
 
 pub data Announcement is Json { block: Block, origin: Asn }
+
+// What a collector sends. An authorization has a block and an origin too, so only its other fields
+// show that the server is really a registry. Their values don't matter.
+data CollectorEntry {
+  block: Block,
+  origin: Asn,
+  max_length: RawJson? = none,
+  starts: RawJson? = none,
+  expires: RawJson? = none,
+}
+  where max_length is none or starts is none or expires is none,
+    "looks like an authorization, since it has max_length, starts and expires"
+
+pub Announcement is StandIn {
+  fn stand_in(self) -> CollectorEntry { CollectorEntry { block: @block, origin: @origin } }
+
+  fn from_stand_in(take entry: CollectorEntry) -> Announcement? {
+    Announcement { block: entry.block, origin: entry.origin }
+  }
+}
 
 // Lets `origin` announce `block` and its subdivisions, down to a prefix length of `max_length`.
 pub data Authorization is Json {
