@@ -1,20 +1,7 @@
 # Notes
 
 ## Open questions about the spec
-- **What do the two servers speak?** The spec names no protocol. This program uses a small one in
-  JSON, with a snapshot and a feed of numbered changes, which README.md gives. It sends no
-  credentials.
-- **Is "invalid" the same as "conflicting"?** It's taken to be: some authorization covers the block,
-  and none matches. An announcement that nothing covers is uncovered, and not invalid (RFC 6811).
-- **Does the same block from another network count as a "broader" route?** It does here, since it
-  would carry the traffic too. The report says when the traffic would go to another network.
-- **Does an address count under two statuses?** Each total counts it once. But an address in a valid
-  /16 and a conflicting /24 is in both of those totals, so they can add up to more than the whole.
-- **What if the gap is still there after a reload?** The command reloads three times, waiting
-  0, 2 and 4 s, and then fails with no report.
-- **Which of two sessions is the newer?** Their names don't say. The one that first came up later in
-  the run is taken to have replaced the other. If a server's copies answer from the new session and
-  then from the old one, the run may fail, or report from the old one if all of a reload comes from it.
+None.
 
 ## Rules that must always hold
 1. One matching authorization makes my announcement valid, however many others disagree, and
@@ -33,6 +20,9 @@
 9. I never get exit 0 from an empty listing, or from authorizations read as announcements.
 
 ## Other rules
+- The servers speak the protocol that README.md gives. No credentials are sent.
+- "Invalid" means conflicting: some authorization covers the block, and none matches. An announcement
+  that nothing covers is uncovered, and not invalid (RFC 6811).
 - An authorization is in force from `starts`, up to but not at `expires`, by this machine's clock. One
   that expires before it starts is never in force.
 - The period ends exactly `--days` times 24 hours from now, and includes that moment.
@@ -41,10 +31,14 @@
 - IPv4 and IPv6 never cover each other, even as mapped addresses, and are totaled apart.
 - A conflict is "too specific" if the network is authorized for those addresses in larger blocks
   only. Otherwise it's "wrong origin".
+- The same block from another network counts as a broader route, since it would carry the traffic too.
+  The report says when the traffic would go to another network.
 - Among fallbacks for the same block, the announcement's own network wins, and then the lowest number.
 - Gaining, losing or switching a fallback is reported as a change, even if the status stays the same.
 - An uncovered route is never a fallback, though most routers accept one. Nor are more specific
   routes, though the totals of addresses with no valid route do take them into account.
+- Each total counts an address once. But an address in a valid /16 and a conflicting /24 is in both of
+  those totals, so they can add up to more than the whole.
 - "Losing every valid route" counts the addresses that have a valid route now, and have none at some
   moment of the period.
 - The collector is read before the registry. Each feed is read at least as far as its first page's
@@ -58,6 +52,10 @@
 - A change that adds the same entry twice doubles it. A reload starts afresh on what's doubled.
 - A gap in the collector's feed is treated as one in the registry's. Each reload is noted on standard
   error.
+- If a gap is still there after three reloads, which wait 0, 2 and 4 s, the run fails with no report.
+- Of two sessions, the one that first came up later in the run has replaced the other. If a server's
+  copies answer from the new session and then from the old one, the run may fail, or report from the
+  old one if all of a reload comes from it.
 - An empty listing isn't reloaded. It's an error even if its feed is still ahead after the ten rounds.
 - One malformed entry fails the run, such as a block with no length or with bits set after its prefix,
   or a `max_length` that's shorter than the block's prefix or longer than an address.
