@@ -13,7 +13,8 @@ const max_extra_rounds = 10  // how often one load may set out again for a highe
 
 pub type Source { name: LogLine, api: web.Client }
 
-// A listing that has caught up with its feed. Only `Source.read` makes one.
+// A listing that has caught up with its feed, or that the user has been told is still behind it.
+// Only `Source.read` makes one.
 pub type Current<T> { pub readonly serial: Serial, pub readonly entries: List<T> }
   claim @entries.size > 0
 
