@@ -10,14 +10,18 @@ None.
    the listing is loaded again.
 3. If my announcement will lose its backing in the period that I asked about, even briefly, I'm told
    when. I'm never warned of a change that won't happen.
-4. I'm told that another route would carry my traffic only if it holds my whole block and is itself
-   valid at that time. If there is such a route, I'm told.
+4. The full report tells me that another route would carry my traffic only if it holds my whole block
+   and is itself valid at that time. If there is such a route, I'm told.
 5. No total counts an address twice, or leaves one out.
 6. If a server fails or sends nonsense, I get an error, and never a report made from part of the data.
 7. My route is never called conflicting, or left out, because one of two copies of an entry was
    removed.
 8. If a report is behind a `latest` that the server gave for that session, I'm told.
 9. I never get exit 0 from an empty listing, or from authorizations read as announcements.
+10. With `--members`, my address is listed as unreachable or diverted for exactly the moments when it
+    is so, however brief.
+11. If I'm a member with routes, I'm `ok` exactly when none of them needs attention in the full report.
+12. My lines never depend on which other members the file lists.
 
 ## Other rules
 - The servers speak the protocol that README.md gives. No credentials are sent.
@@ -36,7 +40,8 @@ None.
 - Among fallbacks for the same block, the announcement's own network wins, and then the lowest number.
 - Gaining, losing or switching a fallback is reported as a change, even if the status stays the same.
 - An uncovered route is never a fallback, though most routers accept one. Nor are more specific
-  routes, though the totals of addresses with no valid route do take them into account.
+  routes, though the totals of addresses with no valid route do take them into account. In the
+  members' report, both kinds carry traffic.
 - Each total counts an address once. But an address in a valid /16 and a conflicting /24 is in both of
   those totals, so they can add up to more than the whole.
 - "Losing every valid route" counts the addresses that have a valid route now, and have none at some
@@ -65,3 +70,13 @@ None.
   many calls failed before it. A `Retry-After` is waited for, unless a call's waits would come to more
   than about three times `--timeout` (and 30 s). Then the run fails at once.
 - Redirects aren't followed, and nothing is saved between runs.
+- The members file is UTF-8, or else it's unreadable. It may begin with a byte-order mark, and its lines
+  end with LF or CR LF. Any Unicode white space is trimmed from a line's ends.
+- A network in that file is `AS`, in capitals, and decimal digits. `AS007` is `AS7`.
+- A name is the rest of its line, with any `#` or inner white space. Names are compared and printed
+  exactly as they're written.
+- Outages are compared as the period shows them. All that are under way start `now`, and all that
+  outlast the period have the same end. One that ends at the period's last moment has an `until`.
+- An authorization that's never in force gets no `renew` line.
+- An uncovered route from AS 0 is accepted like any other, so traffic can be `diverted to AS0`.
+- An address that's unreachable at one time and diverted at another is in both of those totals.
