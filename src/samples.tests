@@ -1,6 +1,7 @@
 // Short ways to write announcements and authorizations in tests.
 import time
 import ./blocks { Block }
+import ./members { Member }
 import ./routes { Announcement, Asn, Authorization }
 
 pub fn block(text: Str) -> Block { Block.read(text) else panic("not a block") }
@@ -29,3 +30,5 @@ pub fn authorized(
     expires: day(expires),
   }
 }
+
+pub fn member(name: Str, networks: [Asn]) -> Member { Member { name, networks: Set.of(networks) } }

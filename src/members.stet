@@ -1,0 +1,51 @@
+// The file that says which networks belong to which member.
+import unicode
+import ./routes { Asn }
+
+pub data Member { name: Text, networks: Set<Asn> }
+
+// Each number is that of the line at fault.
+pub type BadMembers = malformed(Int) | out_of_range(Int) | repeated(Int) | nobody
+
+pub BadMembers is Shown {
+  fn text(self) -> LogLine {
+    match self {
+      :malformed(line) => "line {line} has to be a network and a name, as in AS64501 North"
+      :out_of_range(line) => "line {line} has a number outside 1 to 4294967295"
+      :repeated(line) => "line {line} gives a network that's already been given"
+      :nobody => "the file lists no member"
+    }
+  }
+}
+
+const blanks = ascii_set(" \t")
+
+fn parse_line(line: Str, line_number: Int) -> (Asn, Str) {
+  gap = line.find_in(blanks) else fail BadMembers.malformed(line_number)
+  digits = line[..gap].strip_prefix("AS") else fail BadMembers.malformed(line_number)
+  if digits.is_empty() or not digits.bytes.all(byte => byte.is_digit()) {
+    fail BadMembers.malformed(line_number)
+  }
+
+  if digits.parse_digits(10) is some(number) and 1 <= number <= Asn.max_value() {
+    return (Asn(number), line[gap..].trim_chars(blanks))
+  }
+
+  fail BadMembers.out_of_range(line_number)
+}
+
+// Returns the members in the order that they're first named.
+pub fn parse_members(text: Str) -> List<Member> {
+  var by_name = Map<Text, Member>(), given = Set<Asn>()
+  for index, untrimmed in text.lines() {
+    line = unicode.trim(untrimmed)
+    if line.is_empty() or line.starts_with("#") { continue }
+
+    (network, name) = parse_line(line, index + 1)
+    if not given.add(network) { fail BadMembers.repeated(index + 1) }
+    by_name.get_or_insert(name, Member { name, networks: Set() }).networks.add(network)
+  }
+
+  if by_name.is_empty() { fail BadMembers.nobody }
+  by_name.values()
+}
