@@ -85,6 +85,37 @@ pub fn sort_key(block: Block) -> (Int, u64, u64, Int) {
   }
 }
 
+// Returns the lower half and the upper half, or none if the block is a single address.
+pub fn Block.halves(self) -> [Block; 2]? {
+  low = try Net.new(@net.first, @prefix_length() + 1)
+  high = try Net.new(@net.last(), @prefix_length() + 1)
+  [Block { net: low }, Block { net: high }]
+}
+
+// Returns the block whose halves these are, if there is one.
+fn joined(low: Block, high: Block) -> Block? {
+  if low.prefix_length() == 0 { return none }
+
+  whole = widened(low, low.prefix_length() - 1)
+  if whole.halves() == some([low, high]) { whole } else { none }
+}
+
+// Returns the fewest blocks that hold just the same addresses, given some that don't overlap.
+pub fn fewest(separate: [Block]) -> List<Block> {
+  var kept = List<Block>()
+  for block in separate.sorted_by(block => sort_key(block)) {
+    var merged = block
+    while kept.last() is some(last) and joined(last, merged) is some(whole) {
+      _ = kept.pop()
+      merged = whole
+    }
+
+    kept.push(merged)
+  }
+
+  kept
+}
+
 // ## Blocks as ranges of numbers, for claims
 
 pub type Family = v4 | v6
