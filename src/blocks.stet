@@ -85,6 +85,13 @@ pub fn sort_key(block: Block) -> (Int, u64, u64, Int) {
   }
 }
 
+// Returns all of IPv4 and all of IPv6.
+pub fn address_spaces() -> [Block; 2] {
+  v4 = Net.new(:v4(0), 0) else panic("/0 is always in range")
+  v6 = Net.new(:v6(0, 0), 0) else panic("/0 is always in range")
+  [Block { net: v4 }, Block { net: v6 }]
+}
+
 // Returns the lower half and the upper half, or none if the block is a single address.
 pub fn Block.halves(self) -> [Block; 2]? {
   low = try Net.new(@net.first, @prefix_length() + 1)

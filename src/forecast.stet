@@ -3,11 +3,15 @@
 import ./outlook { Outlook }
 import ./routes { Announcement, Authorization, status }
 import ./standing { Standing, standing }
+import ./times { Span }
 
 pub data Period { now: Moment, until: Moment }
 
 // What happens at `now` is part of the present, and isn't upcoming.
 pub fn Period.has(self, at: Moment) -> Bool { @now < at <= @until }
+
+// Returns the present and the period together.
+pub fn Period.span(self) -> Span { Span { starts: @now, expires: @until + 1us } }
 
 pub data Change { at: Moment, before: Standing, after: Standing }
 

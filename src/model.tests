@@ -1,6 +1,9 @@
 // A slow model of the spec, in a world of eight addresses and a few days. It treats a block as the
 // set of its addresses, and shares no logic with the program.
+import ./forecast { Period }
+import ./registry { Registry }
 import ./routes { Announcement, Authorization, Status }
+import ./routing { Routing }
 import ./samples { announced, authorized }
 
 pub const last_day = 4
@@ -24,9 +27,11 @@ pub fn Span.addresses(self) -> List<Int> {
   List.filled_by(size, i => @around / size * size + i)
 }
 
-fn Span.holds(self, other: Span) -> Bool { other.addresses().all(each => @addresses().has(each)) }
+pub fn Span.holds(self, other: Span) -> Bool {
+  other.addresses().all(each => @addresses().has(each))
+}
 
-fn Span.text(self) -> Text { "10.0.0.{@addresses()[0]}/{29 + @depth}" }
+pub fn Span.text(self) -> Text { "10.0.0.{@addresses()[0]}/{29 + @depth}" }
 
 pub fn Route.real(self) -> Announcement { announced(@span.text(), @origin) }
 
@@ -55,4 +60,14 @@ pub fn World.fallback(self, route: Route, day: Int) -> Announcement? {
   }
 
   none
+}
+
+pub fn World.accepts(self, route: Route, day: Int) -> Bool {
+  @status(route, day) is :valid | :uncovered
+}
+
+pub fn World.routing(self) -> Routing {
+  permits = @permits.map(permit => permit.real())
+  period = Period { now: samples.day(0), until: samples.day(last_day) }
+  Routing(@routes.map(route => route.real()), Registry(permits), period.span())
 }

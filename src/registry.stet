@@ -1,0 +1,21 @@
+// The authorizations, filed so that those with a say about a block are quick to find.
+import ./blocks { Block, holding }
+import ./routes { Announcement, Authorization }
+import ./times { Times, in_force }
+
+pub type Registry { by_block: Map<Block, List<Authorization>> }
+
+pub fn Registry.new(authorizations: [Authorization]) -> Registry {
+  Registry { by_block: authorizations.group_by(each => each.block) }
+}
+
+// What the registry says of one route.
+pub data Backing { permits: List<Authorization>, valid: Times, covered: Times }
+
+pub fn Registry.backing(self, route: Announcement) -> Backing {
+  covering = holding(@by_block, route.block)
+  permits = covering.filter(each => each.permits(route))
+  Backing { valid: in_force(permits), covered: in_force(covering), permits }
+}
+
+pub fn Backing.conflicts(self) -> Times { @covered.without(@valid) }
