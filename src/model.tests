@@ -1,6 +1,7 @@
 // A slow model of the spec, in a world of eight addresses and a few days. It treats a block as the
 // set of its addresses, and shares no logic with the program.
 import ./forecast { Period }
+import ./outages { Trouble }
 import ./registry { Registry }
 import ./routes { Announcement, Authorization, Status }
 import ./routing { Routing }
@@ -10,7 +11,7 @@ pub const last_day = 4
 
 type Depth = Int where 0 <= it <= 3
 type Address = Int where 0 <= it < 8
-type Origin = u32 where it <= 2
+pub type Origin = u32 where it <= 2
 type Day = Int where -1 <= it <= last_day + 1
 
 // The block of `8 >> depth` addresses that has `around` in it.
@@ -70,4 +71,19 @@ pub fn World.routing(self) -> Routing {
   permits = @permits.map(permit => permit.real())
   period = Period { now: samples.day(0), until: samples.day(last_day) }
   Routing(@routes.map(route => route.real()), Registry(permits), period.span())
+}
+
+// What's wrong with an address on this day, for the member that has these networks.
+pub fn World.trouble(self, networks: [u32], address: Int, day: Int) -> Trouble? {
+  holding = @routes.filter(route => route.span.addresses().has(address))
+  own = holding.filter(route => networks.has(route.origin))
+  if own.is_empty() { return none }
+
+  accepted = holding.filter(route => @accepts(route, day))
+  depth = accepted.map(route => route.span.depth).max() else return Trouble.unreachable
+  origins = accepted.filter(route => route.span.depth == depth).map(route => route.origin)
+  if origins.any(origin => networks.has(origin)) { return none }
+  if own.all(route => route.span.depth < depth) { return none }
+
+  Trouble.diverted(origins.sorted()[0])
 }
