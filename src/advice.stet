@@ -1,0 +1,116 @@
+// What each member has to do, and which addresses it will lose otherwise.
+import ./blocks { Block, sort_key }
+import ./forecast { Period }
+import ./members { Member }
+import ./outages { Loss, Trouble, losses }
+import ./registry { Backing, Registry }
+import ./routes { Announcement, Asn, Authorization }
+import ./routing { Routing }
+
+pub type Notice =
+  | renew(origin: Asn, max_length: u8)
+  | authorize_or_withdraw(origin: Asn)
+  | outage(trouble: Trouble, until: Moment?)
+
+// What's already so is at the period's `now`.
+pub data Line { at: Moment, block: Block, notice: Notice }
+
+pub data Advice { name: Text, has_routes: Bool, lines: List<Line> }
+
+pub fn Advice.is_ok(self) -> Bool { @has_routes and @lines.is_empty() }
+
+// Returns a line for each authorization whose expiry in the period ends the route's validity.
+fn renewals(backing: Backing, period: Period) -> List<Line> {
+  backing.permits
+    .filter(
+      each => each.starts < each.expires
+        and period.has(each.expires)
+        and not backing.valid.has(each.expires)
+    )
+    .map(each => Line {
+      at: each.expires,
+      block: each.block,
+      notice: :renew(each.origin, each.max_length),
+    })
+}
+
+// Returns the first moment at which the route is covered, if it conflicts then.
+fn unbacked_conflict(backing: Backing, period: Period) -> Moment? {
+  first = try backing.covered.spans.first_where(span => span.expires > period.now)
+  at = max(first.starts, period.now)
+  if at <= period.until and not backing.valid.has(at) { at } else { none }
+}
+
+// Returns what has to be done about one route.
+fn actions(route: Announcement, registry: Registry, period: Period) -> List<Line> {
+  backing = registry.backing(route)
+  var lines = renewals(backing, period)
+  if unbacked_conflict(backing, period) is some(at) {
+    lines.push(Line { at, block: route.block, notice: :authorize_or_withdraw(route.origin) })
+  }
+
+  lines
+}
+
+fn loss_line(loss: Loss, period: Period) -> Line {
+  span = loss.outage.span
+  until = if period.has(span.expires) { span.expires } else { none }
+  Line { at: span.starts, block: loss.block, notice: :outage(loss.outage.trouble, until) }
+}
+
+// Outages need no network to break a tie, since an address has only one at a time.
+fn line_order(line: Line) -> (Moment, Int, (Int, u64, u64, Int), Asn, u8) {
+  match line.notice {
+    :renew(origin, max_length) => (line.at, 1, sort_key(line.block), origin, max_length)
+    :authorize_or_withdraw(origin) => (line.at, 2, sort_key(line.block), origin, 0)
+    :outage(_, _) => (line.at, 3, sort_key(line.block), 0, 0)
+  }
+}
+
+// Both listings, arranged for advising. It's made without the members, so none can affect another.
+type Adviser {
+  period: Period,
+  routes_by_origin: Map<Asn, List<Announcement>>,
+  registry: Registry,
+  routing: Routing,
+}
+
+fn Adviser.new(
+  announced: [Announcement],
+  authorizations: [Authorization],
+  period: Period,
+) -> Adviser {
+  registry = Registry(authorizations)
+  routing = Routing(announced, registry, period.span())
+  Adviser { period, routes_by_origin: announced.group_by(route => route.origin), registry, routing }
+}
+
+fn Adviser.routes_of(self, networks: Set<Asn>) -> List<Announcement> {
+  var own = List<Announcement>()
+  for network in networks {
+    if @routes_by_origin.get(network) is some(routes) { own.extend(routes) }
+  }
+
+  own
+}
+
+fn Adviser.advise(self, member: Member) -> Advice {
+  own = @routes_of(member.networks)
+  lost = losses(own.map(route => route.block), member.networks, @routing)
+  var lines = own.flat_map(route => actions(route, @registry, @period))
+  lines.extend(lost.map(loss => loss_line(loss, @period)))
+  lines.sort_by(line => line_order(line))
+  lines.dedup()
+  Advice { name: member.name, has_routes: not own.is_empty(), lines }
+}
+
+// Returns the advice for each member in turn.
+pub fn advise(
+  members: [Member],
+  announced: [Announcement],
+  authorizations: [Authorization],
+  period: Period,
+) -> List<Advice> {
+  adviser = Adviser(announced, authorizations, period)
+  members.map(member => adviser.advise(member))
+}
