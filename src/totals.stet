@@ -91,7 +91,7 @@ fn power_of_two(exponent: Size) -> Nat {
   Nat.from_u64(1).shl(exponent)
 }
 
-fn count_addresses(blocks: [Block]) -> Addresses {
+pub fn count_addresses(blocks: [Block]) -> Addresses {
   claim result.v4.value() == outermost(blocks).sum(block => ipv4_size(block))
   claim result.v6.value() == outermost(blocks).sum(block => ipv6_size(block))
 
