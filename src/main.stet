@@ -1,12 +1,15 @@
-// routewatch --collector URL --registry URL [--days N] [--timeout TIME]
+// routewatch --collector URL --registry URL [--days N] [--timeout TIME] [--members FILE]
 //
 // Compares the routes that a collector sees announced with a registry's authorizations.
 import cli
 import io
 import settings
 import web
+import ./advice { advise }
 import ./audit { audit }
 import ./forecast { Period }
+import ./member_report { member_report }
+import ./members { Member, parse_members }
 import ./report { report, timestamp }
 import ./source { Source }
 
@@ -15,15 +18,19 @@ claim before web.Client.request(_, _, call) { call.max_body <= 1 << 30 }
 claim never uses web.Http except [web.Client.request]
 
 // Reports which announced routes are valid, conflicting or uncovered, and which will lose their
-// backing as authorizations expire. Exits with 1 if any route needs attention.
+// backing as authorizations expire. Exits with 1 if any route needs attention, or with --members,
+// if any member isn't ok.
 data Options {
   collector: cli.Setting,  // the server that lists the announcements
   registry: cli.Setting,   // the server that lists the authorizations
   days: Days = 30,         // how many days to look ahead
   timeout: Timeout = 60s,  // how long one call to a server may take
+  members: cli.File?,      // report by member, from lines such as "AS64501 North University"
 }
 
-Options is cli.Cli { collector as "--collector URL", registry as "--registry URL" }
+Options is cli.Cli {
+  collector as "--collector URL", registry as "--registry URL", members as "--members FILE"
+}
 
 type Days = Int where it >= 0, "can't be negative"
 type Timeout = Duration where it > 0s, "has to be more than 0s"
@@ -37,7 +44,17 @@ fn source_at(name: LogLine, address: cli.Setting, timeout: Duration) -> Source {
   Source.new(name, url, timeout) catch e { fail Failure.bad_option("--{name}: {e}") }
 }
 
-// Prints the report, and returns whether any route needs attention.
+fn read_members(file: cli.File) -> List<Member> {
+  parse_members(io.read_text(file.path())) catch e { fail Failure.bad_option("--members: {e}") }
+}
+
+fn print_report(heading: Str, body: Str) {
+  io.write_stdout("{heading}\n\n{body}") catch e {
+    fail Failure.output_lost("the report is incomplete: {e}")
+  }
+}
+
+// Prints the report, and returns whether anything in it needs attention.
 fn run(options: Options) -> Bool {
   // The collector has been read to its end before the registry is asked anything.
   claim before Source.authorizations(_) { Source.announcements returned _ }
@@ -56,13 +73,40 @@ fn run(options: Options) -> Bool {
 
   claim before audit(_, _, period) { period.until == period.now + 24h * options.days }
 
+  // Members are advised from the same listings and period.
+  claim before advise(_, routes, authorizations, period) {
+    last Source.announcements(_) returned announced
+      and routes == announced.entries
+      and last Source.authorizations(_) returned authorized
+      and authorizations == authorized.entries
+      and after Source.authorizations(_) returned _ { Clock.now returned period.now }
+  }
+
+  claim before advise(_, routes, authorizations, _) { routes.size > 0 and authorizations.size > 0 }
+  claim before advise(_, _, _, period) { period.until == period.now + 24h * options.days }
+
+  // A bad members file costs the servers nothing.
+  claim before Source.announcements(_) { options.members is none or read_members returned _ }
+
   // Nothing is printed until then, and the answer is that of the findings that were reported.
-  claim before io.write_stdout(_) { audit returned _ }
+  claim before io.write_stdout(_) {
+    if options.members is none { audit returned _ } else { advise returned _ }
+  }
+
   claim before report(reported, _) {
     last audit(_, _, _) returned findings and reported == findings
   }
 
-  claim if succeeds {
+  claim before member_report(reported, _) {
+    last advise(_, _, _, _) returned everyone and reported == everyone
+  }
+
+  claim if succeeds and options.members is not none {
+    last advise(_, _, _, _) returned everyone
+      and result == any each in everyone { not each.is_ok() }
+  }
+
+  claim if succeeds and options.members is none {
     last audit(_, _, _) returned findings
       and result == any finding in findings { finding.needs_attention() }
   }
@@ -73,6 +117,8 @@ fn run(options: Options) -> Bool {
     fail Failure.bad_option("--collector and --registry are the same URL")
   }
 
+  members = if options.members is some(file) { read_members(file) } else { none }
+
   // The registry is read second. Operators authorize a route before they announce it, so an older
   // copy of the registry could make a new route look invalid.
   announced = collector.announcements() catch e { fail Failure.no_listing(e.message) }
@@ -80,14 +126,17 @@ fn run(options: Options) -> Bool {
 
   now = Clock.now()
   period = Period { now, until: now + 24h * options.days }
-  findings = audit(announced.entries, authorized.entries, period)
-
   serials = "collector serial {announced.serial}, registry serial {authorized.serial}"
   heading = "As of {timestamp(Moment.from_seconds(now.seconds()))} ({serials})"
-  io.write_stdout("{heading}\n\n{report(findings, options.days)}") catch e {
-    fail Failure.output_lost("the report is incomplete: {e}")
+
+  if members is some(listed) {
+    everyone = advise(listed, announced.entries, authorized.entries, period)
+    print_report(heading, member_report(everyone, now))
+    return everyone.any(each => not each.is_ok())
   }
 
+  findings = audit(announced.entries, authorized.entries, period)
+  print_report(heading, report(findings, options.days))
   findings.any(finding => finding.needs_attention())
 }
 

@@ -2,7 +2,7 @@
 import json { Json }
 import server/scenarios {
   Behavior, CommandResult, FakeResponse, PeerRequest, Peers, checkpoint, peer_address, run_command,
-  set_peer, set_peer_behavior,
+  set_peer, set_peer_behavior, write_file,
 }
 import ./listing { Delta, Page, Snapshot }
 import ./routes { Announcement, Authorization }
@@ -351,11 +351,11 @@ fn listing_of(entries: [Text]) -> List<Text> { [snapshot(1, entries), page(1)] }
 
 // Runs the command, and expects the server to be asked for just these replies. Otherwise the
 // collector lists only the route, and the registry only OWN.
-fn routewatch_given(server: Str, replies: [Text]) -> CommandResult {
+fn routewatch_given(server: Str, replies: [Text], options: Str = "") -> CommandResult {
   Peers.scripts["collector"] = listing_of([route])
   Peers.scripts["registry"] = listing_of([own])
   Peers.scripts[server] = replies
-  run = routewatch()
+  run = routewatch(options)
   expect Peers.scripts[server] == []
   run
 }
@@ -514,5 +514,107 @@ test "a route with a max_length and no dates is still a route" {
   with_servers(() => {
     run = routewatch_given("collector", listing_of([with_fields(route, `"max_length":24`)]))
     expect says_route_is_valid(run) and run.stderr == ""
+  })
+}
+
+// ## With --members
+
+fn routewatch_for(members: Str, options: Str = "") -> CommandResult {
+  write_file("members.txt", members)
+  routewatch("--members members.txt {options}")
+}
+
+fn refuses_members(run: CommandResult) -> Bool {
+  run.exit_code == 2
+    and run.stdout == ""
+    and run.stderr.contains("--members")
+    and Peers.requests.is_empty()
+}
+
+test "a members file that's unreadable or has no member is refused before any call" {
+  with_servers(() => {
+    write_file("latin1.txt", concat(["AS1 Universit", [0xe9]]))
+    write_file("nobody.txt", "# nobody yet\n\n   \n")
+    expect refuses_members(
+      routewatch("--members {each("missing.txt", "latin1.txt", "nobody.txt", ".", "")}")
+    )
+  })
+}
+
+test "a bad line of the members file is named before any call" {
+  with_servers(() => {
+    (members, line) = each(
+      ("# members\n\nAS64501\nAS64502 South\n", 3),
+      ("AS64501 North\n64502 South\n", 2),
+      ("AS64501 North\nAS64502 South\n\nAS64501 North\n", 4),
+      ("AS0 North\n", 1),
+      ("AS4294967295 North\nAS4294967296 South\n", 2),
+    )
+    run = routewatch_for(members)
+    expect refuses_members(run) and run.stderr.contains("line {line} ")
+  })
+}
+
+test "with a good members file, a server that fails keeps its exit code" {
+  with_servers(() => {
+    name = each("collector", "registry")
+    set_peer(name, :down)
+    start = "  # members\r\nAS1 North University\r\n\r\n  AS64502\tUniversité du Sud  \r\n"
+    run = routewatch_for(start + "AS4294967295   North University")
+    expect gave_up(run) and run.stderr.contains(name)
+  })
+}
+
+test "a stranger's conflict doesn't alter the members' report or its exit code" {
+  with_servers(() => {
+    Peers.collector.first.push(announced("10.1.3.0/24", 64999))
+    expect routewatch().exit_code == 1
+    expect routewatch_for("AS2 Université du Sud\nAS1 North") == CommandResult {
+      stdout: """
+        As of 2027-03-01T09:00:00Z (collector serial 2, registry serial 3)
+
+        Université du Sud: ok
+        North: ok
+
+        Unreachable at some time: 0 IPv4, 0 IPv6
+        Diverted at some time: 0 IPv4, 0 IPv6
+
+        """,
+    }
+  })
+}
+
+test "a member with no routes isn't ok" {
+  with_servers(() => {
+    run = routewatch_for("AS1 North\nAS9 South")
+    expect run.exit_code == 1 and run.stdout.contains("North: ok\nSouth: no routes\n")
+  })
+}
+
+test "a member is told of what happens up to the period's last moment" {
+  with_servers(() => {
+    Peers.registry.first.push(authorized("10.0.0.0/8", 8, 0, expires: 101))
+    expect routewatch_for("AS1 North", "--days {each(0, 99)}").exit_code == 0
+
+    days = each(100, 101, Int.max_value())
+    ending = if days > 100 { " until 2027-06-10T09:00:00Z" } else { "" }
+    run = routewatch_for("AS1 North", "--days {days}")
+    expect run.exit_code == 1
+    expect run.stdout.lines()[2..6] == [
+      "North:",
+      "  2027-06-09T09:00:00Z renew 10.1.0.0/16 max 16 AS1",
+      "  2027-06-09T09:00:00Z 10.1.0.0/16 unreachable{ending}",
+      "",
+    ]
+  })
+}
+
+test "a feed that's still ahead keeps its warning, and doesn't alter the members' exit code" {
+  with_servers(() => {
+    write_file("members.txt", "AS64501 North")
+    growing = List.filled_by(12, i => page(i + 3, change(i + 2)))
+    run = routewatch_given("registry", [snapshot(1, [own])] + growing, "--members members.txt")
+    expect run.exit_code == 0 and run.stdout.contains("North: ok")
+    expect run.stderr == "the registry was read to serial 13, but its feed has reached 14\n"
   })
 }
