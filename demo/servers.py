@@ -4,6 +4,7 @@ import datetime
 import gzip
 import http.server
 import json
+import tempfile
 import threading
 import urllib.parse
 
@@ -78,3 +79,12 @@ def serve(collector, registry, compress=False, dropped_bytes=0, stated_length=No
             yield ["--collector", f"{base}/collector", "--registry", f"{base}/registry"]
         finally:
             server.shutdown()
+
+
+@contextlib.contextmanager
+def members_option(members):
+    """Writes a members file of these numbers and names, and yields the option that names it."""
+    with tempfile.NamedTemporaryFile("w", encoding="utf-8") as file:
+        file.writelines(f"AS{number} {name}\n" for number, name in members)
+        file.flush()
+        yield ["--members", file.name]

@@ -72,7 +72,7 @@ pub fn Times.gaps(self, whole: Span) -> List<Span> {
   found
 }
 
-pub fn Times.union(self, other: Times) -> Times { Times.of(@spans + other.spans) }
+pub fn Times.union(take self, other: Times) -> Times { Times.of(@spans + other.spans) }
 
 pub fn Times.without(self, other: Times) -> Times {
   Times.of(@spans.flat_map(span => other.gaps(span)))
