@@ -43,7 +43,7 @@ fn unbacked_conflict(backing: Backing, period: Period) -> Moment? {
 
 // Returns what has to be done about one route.
 fn actions(route: Announcement, registry: Registry, period: Period) -> List<Line> {
-  backing = registry.backing(route)
+  backing = Backing(route, registry.covering(route.block))
   var lines = renewals(backing, period)
   if unbacked_conflict(backing, period) is some(at) {
     lines.push(Line { at, block: route.block, notice: :authorize_or_withdraw(route.origin) })

@@ -1,14 +1,14 @@
 // Which routes the routers accept, and when, as a tree of blocks. It knows nothing of members.
-import ./blocks { Block, address_spaces }
-import ./registry { Registry }
-import ./routes { Announcement }
+import ./blocks { Block, address_spaces, sort_key }
+import ./registry { Backing, Registry }
+import ./routes { Announcement, Authorization }
 import ./times { Span, Times }
 
 pub data Accepted { route: Announcement, times: Times }
 
 // Routers drop a route while it conflicts.
-fn accepted(route: Announcement, registry: Registry, span: Span) -> Accepted {
-  Accepted { route, times: Times.of(registry.backing(route).conflicts().gaps(span)) }
+fn accepted(route: Announcement, covering: [Authorization], span: Span) -> Accepted {
+  Accepted { route, times: Times.of(Backing(route, covering).conflicts().gaps(span)) }
 }
 
 // The routes for a block and its subdivisions. The two summaries let a search stop as soon as all
@@ -21,43 +21,60 @@ pub data Branch {
   somewhere: Times,        // when any of them is
 }
 
-// Returns the branch for those of the routes that lie within the block, if any do.
-fn branch(block: Block, announced: [Announcement], registry: Registry, span: Span) -> Branch? {
-  within = announced.filter(route => block.contains(route.block))
-  if within.is_empty() { return none }
-
-  here = within.filter(route => route.block == block)
-  var parts = List<Branch>(), in_both_halves = Times()
-  if here.size < within.size and block.halves() is some(halves) {
-    parts = branches(halves, within, registry, span)
-
-    // A block where nothing is announced and nothing forks would only take up room.
-    if here.is_empty() and parts.size == 1 { return parts.pop() }
-    if parts is [low, high] and [low.block, high.block] == halves {
-      in_both_halves = low.everywhere.intersection(high.everywhere)
-    }
+fn Branch.new(block: Block, take routes: List<Accepted>, take parts: List<Branch>) -> Branch {
+  own = Times.of(routes.flat_map(each => copy each.times.spans))
+  var somewhere = own, everywhere = own
+  for part in parts { somewhere = somewhere.union(part.somewhere) }
+  if parts is [low, high] and block.halves() == some([low.block, high.block]) {
+    everywhere = everywhere.union(low.everywhere.intersection(high.everywhere))
   }
 
-  routes = here.map(route => accepted(route, registry, span))
-  own = Times.of(routes.flat_map(each => copy each.times.spans))
-  somewhere = own.union(Times.of(parts.flat_map(part => copy part.somewhere.spans)))
-  Branch { block, routes, parts, everywhere: own.union(in_both_halves), somewhere }
+  Branch { block, routes, parts, everywhere, somewhere }
 }
 
-fn branches(
+type Builder { registry: read Registry, span: Span }
+
+// `within` has the routes that lie within the block, in order of address, and `broader` has the
+// authorizations for the larger blocks that hold it.
+fn Builder.branch(self, block: Block, within: [Announcement], broader: [Authorization]) -> Branch? {
+  if within.is_empty() { return none }
+
+  covering = broader + @registry.filed_under(block)
+  here = within.partition_point(route => route.block == block)
+  var parts = if block.halves() is some(halves) {
+    @branches(halves, within[here..], covering)
+  } else {
+    []
+  }
+
+  // A block where nothing is announced and nothing forks would only take up room.
+  if here == 0 and parts.size == 1 { return parts.pop() }
+
+  Branch(block, within[..here].map(route => accepted(route, covering, @span)), parts)
+}
+
+fn Builder.branches(
+  self,
   blocks: [Block; 2],
-  announced: [Announcement],
-  registry: Registry,
-  span: Span,
+  within: [Announcement],
+  broader: [Authorization],
 ) -> List<Branch> {
-  blocks.filter_map(block => branch(block, announced, registry, span))
+  middle = within.partition_point(route => blocks[0].contains(route.block))
+  low = @branch(blocks[0], within[..middle], broader)
+  high = @branch(blocks[1], within[middle..], broader)
+  match take (low, high) {
+    (some(first), some(second)) => [first, second]
+    (some(only), none) | (none, some(only)) => [only]
+    (none, none) => []
+  }
 }
 
 // `families` has a branch for IPv4 and one for IPv6, if they have routes.
 pub type Routing { pub readonly span: Span, pub readonly families: List<Branch> }
 
 pub fn Routing.new(announced: [Announcement], registry: Registry, span: Span) -> Routing {
-  Routing { span, families: branches(address_spaces(), announced, registry, span) }
+  in_order = announced.sorted_by(route => sort_key(route.block))
+  Routing { span, families: Builder { registry, span }.branches(address_spaces(), in_order, []) }
 }
 
 // Returns the routes that hold the whole block.

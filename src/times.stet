@@ -31,6 +31,7 @@ pub fn Times.of(take spans: List<Span>) -> Times {
 
   spans.sort_by(span => span.starts)
   var times = Times()
+  times.spans.reserve_exact(spans.size)  // Millions of these are kept, and most have one span.
   for done, span in spans {
     invariant every at: Moment {
       times.has(at) == any earlier in spans[..done] { earlier.has(at) }
