@@ -9,7 +9,7 @@ import sys
 
 sys.dont_write_bytecode = True
 sys.path.insert(0, str(pathlib.Path(__file__).resolve().parent.parent / "demo"))
-from servers import Listing, announcement, authorization, serve
+from servers import Listing, announcement, authorization, members_option, serve
 
 # The block that each network announces.
 layouts = {
@@ -33,14 +33,16 @@ for (layout, blocks), (schedule, dates) in itertools.product(layouts.items(), sc
         authorization("2001:db8::/32", 128, 1 + i, starts, expires)
         for i in range(len(blocks)) for starts, expires in dates(1 + 28 * i / len(blocks))]
 
-    with serve(Listing([(0, routes)]), Listing([(0, crowd)])) as options:
-        command = [os.environ["PROGRAM"], *options]
-        try:
-            result = subprocess.run(command, capture_output=True, text=True, timeout=45)
-        except subprocess.TimeoutExpired:
-            too_slow.append(f"{layout}, whose authorizations {schedule}")
-            continue
+    members = [(1 + i, f"Member {i}") for i in range(len(blocks))]
+    with serve(Listing([(0, routes)]), Listing([(0, crowd)])) as options, members_option(members) as by_member:
+        for report, option in {"full": [], "members'": by_member}.items():
+            command = [os.environ["PROGRAM"], *options, *option]
+            try:
+                result = subprocess.run(command, capture_output=True, text=True, timeout=45)
+            except subprocess.TimeoutExpired:
+                too_slow.append(f"the {report} report on {layout}, whose authorizations {schedule}")
+                continue
 
-    assert (result.returncode, result.stderr) == (0 if "renewed" in schedule else 1, ""), result.stderr
+            assert (result.returncode, result.stderr) == (0 if "renewed" in schedule else 1, ""), result.stderr
 
 assert not too_slow, too_slow
