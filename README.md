@@ -22,15 +22,55 @@ one call may take (60s).
 
 | Exit code | Meaning |
 |-|-|
-| 0 | No route needs attention. Some may be uncovered. |
-| 1 | A route is conflicting, or will become so or stop being valid in the period. |
-| 2 | The command line is wrong, or gives the same URL twice, apart from slashes at the end. |
+| 0 | No route needs attention. Some may be uncovered. With `--members`, every member is `ok`. |
+| 1 | A route is conflicting, or will become so or stop being valid in the period. With `--members`, some member isn't `ok`. |
+| 2 | The command line or the members file is wrong, or the same URL is given twice, apart from slashes at the end. |
 | 3 | A listing couldn't be read or caught up, or was empty once it had caught up, so there's no report. |
 | 4 | The report couldn't be written. |
 
 A million routes and 700,000 authorizations took about 7 s and 550 MB. The slowest case is a block
 that many networks announce, since each is a possible fallback for the others. With 800 of them, all
 expiring in the period, the report had 320,000 lines and took 2 s.
+
+## A report for each member
+`--members FILE` replaces the list of routes with what each member has to do, and which addresses it
+will lose otherwise. Each line of the file has a network and a name, and networks with the same name
+are one member:
+
+    # Blank lines, and those that begin with #, are skipped.
+    AS64500 Backbone
+    AS64501 North University
+    AS64502 South College
+    AS64503 North University
+
+The demo prints this report too:
+
+    Backbone:
+      now authorize or withdraw 10.1.3.0/24 AS64500
+    North University:
+      2027-01-18T17:04:20Z renew 10.1.2.0/24 max 24 AS64501
+      2027-01-18T17:04:20Z 10.1.2.0/24 diverted to AS64500
+      2027-01-28T17:04:20Z renew 2001:db8::/32 max 48 AS64503
+    South College: ok
+
+    Unreachable at some time: 0 IPv4, 0 IPv6
+    Diverted at some time: 256 IPv4, 0 IPv6
+
+Routers are taken to drop conflicting routes, and to accept valid and uncovered ones, whoever announces
+them. Traffic takes the most specific accepted route. Among routes for one block, the member's own
+networks win, and then the lowest number.
+
+| Line | Meaning |
+|-|-|
+| `renew` | This authorization's expiry ends the validity of one of the member's routes. |
+| `authorize or withdraw` | This route conflicts now, or is uncovered until it first does. |
+| `unreachable` | No accepted route holds these addresses. |
+| `diverted to` | Their traffic goes to a network that isn't the member's. A route that's more specific than all of the member's doesn't count, since it would take the traffic anyway. |
+| `no routes` | The member announces nothing, so it isn't `ok`. |
+
+An outage that ends in the period is followed by `until` and the time. The totals are over all members
+and the whole period, and each counts an address once. With a million routes, 20,000 of them from 500
+members, this report took 40 to 70% as long as the full one.
 
 ## What the servers have to answer
 Both answer two requests below their URL, in JSON. Every field is required, and others are ignored.

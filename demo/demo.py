@@ -1,8 +1,10 @@
-"""Runs the command against a made-up research network: python3 demo/demo.py PROGRAM [OPTION...]"""
+"""Prints both reports on a made-up research network: python3 demo/demo.py PROGRAM [OPTION...]"""
 import subprocess
 import sys
 
-from servers import Listing, announcement, authorization, serve
+from servers import Listing, announcement, authorization, members_option, serve
+
+MEMBERS = [(64500, "Backbone"), (64501, "North University"), (64502, "South College"), (64503, "North University")]
 
 
 def sample():
@@ -26,4 +28,8 @@ def sample():
 
 if __name__ == "__main__":
     with serve(*sample()) as options:
-        sys.exit(subprocess.run(sys.argv[1:] + options).returncode)
+        subprocess.run(sys.argv[1:] + options)
+
+    print("\nWith --members:\n", flush=True)
+    with serve(*sample()) as options, members_option(MEMBERS) as option:
+        sys.exit(subprocess.run(sys.argv[1:] + options + option).returncode)

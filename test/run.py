@@ -7,13 +7,13 @@ import sys
 
 sys.dont_write_bytecode = True
 sys.path.insert(0, str(pathlib.Path(__file__).resolve().parent.parent / "demo"))
-from demo import sample
-from servers import day, serve
+from demo import MEMBERS, sample
+from servers import day, members_option, serve
 
 
-def run(stdout=subprocess.PIPE, **behavior):
+def run(*extra, stdout=subprocess.PIPE, **behavior):
     with serve(*sample(), **behavior) as options:
-        command = [os.environ["PROGRAM"], *options]
+        command = [os.environ["PROGRAM"], *options, *extra]
         return subprocess.run(command, stdout=stdout, stderr=subprocess.PIPE, text=True, timeout=60)
 
 
@@ -49,3 +49,24 @@ reader, writer = os.pipe()
 os.close(reader)
 unread = run(stdout=writer)
 assert unread.returncode == 4 and "the report is incomplete" in unread.stderr, unread
+
+with members_option(MEMBERS) as option:
+    result = run(*option)
+    assert run(*option, stdout=writer).returncode == 4
+assert result.returncode == 1, result
+assert result.stdout.splitlines()[2:] == [
+    "Backbone:",
+    "  now authorize or withdraw 10.1.3.0/24 AS64500",
+    "North University:",
+    f"  {day(10)} renew 10.1.2.0/24 max 24 AS64501",
+    f"  {day(10)} 10.1.2.0/24 diverted to AS64500",
+    f"  {day(20)} renew 2001:db8::/32 max 48 AS64503",
+    "South College: ok",
+    "",
+    "Unreachable at some time: 0 IPv4, 0 IPv6",
+    "Diverted at some time: 256 IPv4, 0 IPv6",
+], result.stdout
+
+# That file has been removed by now.
+missing = run(*option)
+assert missing.returncode == 2 and "--members" in missing.stderr, missing
