@@ -1,7 +1,7 @@
 // Address blocks, and finding the ones that hold a block without looking at all the others.
 part proofs/blocks
 
-import addr { Net }
+import addr { Addr, Net }
 import big
 
 // A network with no bit set after its prefix. So equal blocks are `==`.
@@ -87,20 +87,47 @@ pub fn sort_key(block: Block) -> (Int, u64, u64, Int) {
 
 // Returns all of IPv4 and all of IPv6.
 pub fn address_spaces() -> [Block; 2] {
+  claim result[0].prefix_length() == 0, result[1].prefix_length() == 0
+  claim every block: Block { result[0].contains(block) or result[1].contains(block) }
+  claim result[0].precedes(result[1])
+
   v4 = Net.new(:v4(0), 0) else panic("/0 is always in range")
   v6 = Net.new(:v6(0, 0), 0) else panic("/0 is always in range")
   [Block { net: v4 }, Block { net: v6 }]
 }
 
+// Returns the first address of the block's upper half.
+fn middle_of(block: Block) -> Addr {
+  require not block.is_single()
+  claim is_middle(block, result)
+
+  length = block.prefix_length()
+  match block.net.first {
+    :v4(address) => :v4(address + (u32(1) << (31 - length)))
+    :v6(high, low) if length < 64 => :v6(high + (u64(1) << (63 - length)), low)
+    :v6(high, low) => :v6(high, low + (u64(1) << (127 - length)))
+  }
+}
+
 // Returns the lower half and the upper half, or none if the block is a single address.
 pub fn Block.halves(self) -> [Block; 2]? {
+  claim (result is none) == @is_single()
+  claim if result is some(both) { @splits_into(both[0], both[1]) }
+
   low = try Net.new(@net.first, @prefix_length() + 1)
-  high = try Net.new(@net.last(), @prefix_length() + 1)
+  high = try Net.new(middle_of(self), @prefix_length() + 1)
+  proof these_are_halves(self, middle_of(self), Block { net: low }, Block { net: high })
   [Block { net: low }, Block { net: high }]
 }
 
 // Returns the block whose halves these are, if there is one.
 fn joined(low: Block, high: Block) -> Block? {
+  claim if result is some(whole) {
+    every address: Address {
+      whole.contains(address) == (low.contains(address) or high.contains(address))
+    }
+  }
+
   if low.prefix_length() == 0 { return none }
 
   whole = widened(low, low.prefix_length() - 1)
@@ -109,10 +136,24 @@ fn joined(low: Block, high: Block) -> Block? {
 
 // Returns the fewest blocks that hold just the same addresses, given some that don't overlap.
 pub fn fewest(separate: [Block]) -> List<Block> {
+  claim every address: Address {
+    any_contains(result, address) == any_contains(separate, address)
+  }
+
   var kept = List<Block>()
-  for block in separate.sorted_by(block => sort_key(block)) {
+  in_order = separate.sorted_by(block => sort_key(block))
+  for done, block in in_order {
+    invariant every address: Address {
+      any_contains(kept, address) == any_contains(in_order[..done], address)
+    }
+
     var merged = block
     while kept.last() is some(last) and joined(last, merged) is some(whole) {
+      invariant every address: Address {
+        (any_contains(kept, address) or merged.contains(address))
+          == any_contains(in_order[..done + 1], address)
+      }
+
       _ = kept.pop()
       merged = whole
     }
@@ -121,6 +162,38 @@ pub fn fewest(separate: [Block]) -> List<Block> {
   }
 
   kept
+}
+
+// ## Blocks as sets of smaller blocks, for claims
+
+pub fn Block.is_single(self) -> Bool { @prefix_length() == address_bits(self) }
+
+pub type Address = Block where it.is_single()
+
+pub spec fn any_contains(blocks: [Block], inner: Block) -> Bool {
+  any block in blocks { block.contains(inner) }
+}
+
+pub spec fn Block.encloses(self, inner: Block) -> Bool { inner != self and @contains(inner) }
+
+// All that's within this block sorts before all that's within the other.
+pub spec fn Block.precedes(self, other: Block) -> Bool {
+  every first: Block {
+    every second: Block {
+      if @contains(first) and other.contains(second) { sort_key(first) < sort_key(second) }
+    }
+  }
+}
+
+pub spec fn Block.splits_into(self, low: Block, high: Block) -> Bool {
+  low.prefix_length() == @prefix_length() + 1
+    and high.prefix_length() == @prefix_length() + 1
+    and @contains(low)
+    and @contains(high)
+    and low.precedes(high)
+    and every inner: Block {
+      @encloses(inner) == (low.contains(inner) or high.contains(inner))
+    }
 }
 
 // ## Blocks as ranges of numbers, for claims

@@ -11,6 +11,9 @@ pub fn Span.has(self, at: Moment) -> Bool { @starts <= at < @expires }
 
 // The spans are in order. Those that overlap or follow straight on make one, so renewals add none.
 pub type Times { pub readonly spans: List<Span> }
+  claim every i in 0..@spans.size {
+    every j in 0..i { @spans[j].expires < @spans[i].starts }
+  }
 
 pub fn Times.new() -> Times { Times { spans: [] } }
 
@@ -37,6 +40,10 @@ pub fn Times.of(take spans: List<Span>) -> Times {
       times.has(at) == any earlier in spans[..done] { earlier.has(at) }
     }
 
+    invariant every kept in times.spans {
+      every later in spans[done..] { kept.starts <= later.starts }
+    }
+
     times.add(span)
   }
 
@@ -44,9 +51,11 @@ pub fn Times.of(take spans: List<Span>) -> Times {
 }
 
 fn Times.add(edit self, span: Span) {
+  proved require every kept in @spans { kept.starts <= span.starts }
+  claim every kept in @spans { kept.starts <= span.starts }
   claim every at: Moment { @has(at) == ((old self).has(at) or span.has(at)) }
 
-  if @spans.last() is some(last) and last.starts <= span.starts <= last.expires {
+  if @spans.last() is some(last) and span.starts <= last.expires {
     @spans[@spans.size - 1].expires = max(last.expires, span.expires)
   } else {
     @spans.push(span)
@@ -55,16 +64,42 @@ fn Times.add(edit self, span: Span) {
 
 // Returns the spans that share a moment with `wanted`.
 fn Times.during(self, wanted: Span) -> [Span] {
+  claim every span: Span {
+    result.has(span)
+      == (@spans.has(span) and wanted.starts < span.expires and span.starts < wanted.expires)
+  }
+
+  claim every i in 0..result.size {
+    every j in 0..i { result[j].expires < result[i].starts }
+  }
+
   later = @spans[@spans.partition_point(span => span.expires <= wanted.starts)..]
   later[..later.partition_point(span => span.starts < wanted.expires)]
 }
 
-pub fn Times.overlaps(self, span: Span) -> Bool { not @during(span).is_empty() }
+pub fn Times.overlaps(self, span: Span) -> Bool {
+  claim every at: Moment {
+    if @has(at) and span.has(at) { result }
+  }
+
+  not @during(span).is_empty()
+}
 
 // Returns the unbroken stretches of `whole` that these times leave out.
 pub fn Times.gaps(self, whole: Span) -> List<Span> {
+  claim every at: Moment {
+    (any gap in result { gap.has(at) }) == (whole.has(at) and not @has(at))
+  }
+
   var found = List<Span>(), from = whole.starts
-  for span in @during(whole) {
+  inside = @during(whole)
+  for done, span in inside {
+    invariant from == if done == 0 { whole.starts } else { inside[done - 1].expires }
+    invariant every at: Moment {
+      (any gap in found { gap.has(at) })
+        == (at < from and whole.has(at) and not any each in inside { each.has(at) })
+    }
+
     if Span.between(from, span.starts) is some(gap) { found.push(gap) }
     from = span.expires
   }
@@ -73,13 +108,23 @@ pub fn Times.gaps(self, whole: Span) -> List<Span> {
   found
 }
 
-pub fn Times.union(take self, other: Times) -> Times { Times.of(@spans + other.spans) }
+pub fn Times.union(take self, other: Times) -> Times {
+  claim every at: Moment { result.has(at) == (@has(at) or other.has(at)) }
+
+  Times.of(@spans + other.spans)
+}
 
 pub fn Times.without(self, other: Times) -> Times {
+  claim every at: Moment { result.has(at) == (@has(at) and not other.has(at)) }
+
   Times.of(@spans.flat_map(span => other.gaps(span)))
 }
 
-pub fn Times.intersection(self, other: Times) -> Times { @without(@without(other)) }
+pub fn Times.intersection(self, other: Times) -> Times {
+  claim every at: Moment { result.has(at) == (@has(at) and other.has(at)) }
+
+  @without(@without(other))
+}
 
 // Adds each moment at which these times begin or end.
 pub fn Times.add_edges(self, edit moments: Set<Moment>) {

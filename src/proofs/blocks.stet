@@ -99,3 +99,92 @@ pub proof fn one_holder_of_each_length(first: Block, second: Block, inner: Block
 
   claim if first.prefix_length() == second.prefix_length() { first == second }
 }
+
+// ## Nesting and halving
+
+pub proof fn nesting(outer: Block, middle: Block, inner: Block) {
+  require middle.contains(inner)
+
+  claim outer.contains(middle)
+    == (outer.contains(inner) and outer.prefix_length() <= middle.prefix_length())
+}
+
+proof fn contains_by_numbers(outer: Block, inner: Block) {
+  claim outer.contains(inner)
+    == (outer.prefix_length() <= inner.prefix_length() and outer.has(inner.family(), inner.start()))
+
+  if outer.prefix_length() <= inner.prefix_length() {
+    all_or_none(outer, inner, inner.family(), inner.start())
+  }
+}
+
+spec fn number_of(address: Addr) -> Int {
+  match address {
+    :v4(number) => number
+    :v6(high, low) => Int(high) * (1 << 64) + low
+  }
+}
+
+spec fn is_middle(block: Block, address: Addr) -> Bool {
+  not block.is_single()
+    and (address is :v4(_)) == (block.family() is :v4)
+    and number_of(address)
+      == block.start() + (1 << (block.family().bits() - block.prefix_length() - 1))
+}
+
+proof fn aligned_is_kept(block: Block, address: Addr) {
+  require addr.is_network_of(block.net, address, block.net.prefix_length)
+  require number_of(address) % block.size() == 0
+
+  claim block.start() == number_of(address)
+
+  length = block.net.prefix_length
+  power_is_shift(block.family().bits() - length)
+  if block.family() is :v6 {
+    prove block.start() == number_of(address) - number_of(address) % (1 << (128 - length))
+  }
+}
+
+proof fn halves_by_numbers(whole: Block, middle: Addr, low: Block, high: Block) {
+  require Net.new(whole.net.first, whole.prefix_length() + 1) == some(low.net)
+  require is_middle(whole, middle), Net.new(middle, whole.prefix_length() + 1) == some(high.net)
+
+  claim low.family() == whole.family(), high.family() == whole.family()
+  claim whole.size() == 2 * low.size(), high.size() == low.size()
+  claim low.start() == whole.start()
+  claim high.start() == whole.start() + low.size()
+
+  power_is_shift(low.family().bits() - low.prefix_length())
+  prove low.net.first == whole.net.first
+  starts_at_a_multiple(low)
+  in_range_is_rounding(whole.start() + low.size(), low.size(), whole.start() + low.size())
+  prove number_of(middle) == low.start() + low.size()
+  prove high.size() == low.size()
+  aligned_is_kept(high, middle)
+}
+
+proof fn these_are_halves(whole: Block, middle: Addr, low: Block, high: Block) {
+  require Net.new(whole.net.first, whole.prefix_length() + 1) == some(low.net)
+  require is_middle(whole, middle), Net.new(middle, whole.prefix_length() + 1) == some(high.net)
+
+  claim whole.splits_into(low, high)
+
+  halves_by_numbers(whole, middle, low, high)
+  prove every inner: Block {
+    whole.encloses(inner) == (low.contains(inner) or high.contains(inner))
+  } by {
+    contains_by_numbers(whole, inner)
+    contains_by_numbers(low, inner)
+    contains_by_numbers(high, inner)
+    if whole.contains(inner) { one_holder_of_each_length(whole, inner, inner) }
+  }
+
+  prove every first: Block {
+    every second: Block {
+      if low.contains(first) and high.contains(second) { sort_key(first) < sort_key(second) }
+    }
+  } by {
+    contains_by_numbers(low, first)
+    contains_by_numbers(high, second)
+  }
+}
