@@ -43,7 +43,7 @@ fn unbacked_conflict(backing: Backing, period: Period) -> Moment? {
 
 // Returns what has to be done about one route.
 fn actions(route: Announcement, registry: Registry, period: Period) -> List<Line> {
-  backing = Backing(route, registry.covering(route.block))
+  backing = registry.backing(route, registry.covering(route.block))
   var lines = renewals(backing, period)
   if unbacked_conflict(backing, period) is some(at) {
     lines.push(Line { at, block: route.block, notice: :authorize_or_withdraw(route.origin) })
@@ -68,21 +68,15 @@ fn line_order(line: Line) -> (Moment, Int, (Int, u64, u64, Int), Asn, u8) {
 }
 
 // Both listings, arranged for advising. It's made without the members, so none can affect another.
-type Adviser {
-  period: Period,
-  routes_by_origin: Map<Asn, List<Announcement>>,
-  registry: Registry,
-  routing: Routing,
-}
+type Adviser { period: Period, routes_by_origin: Map<Asn, List<Announcement>>, routing: Routing }
 
 fn Adviser.new(
   announced: [Announcement],
   authorizations: [Authorization],
   period: Period,
 ) -> Adviser {
-  registry = Registry(authorizations)
-  routing = Routing(announced, registry, period.span())
-  Adviser { period, routes_by_origin: announced.group_by(route => route.origin), registry, routing }
+  routing = Routing(announced, authorizations, period.span())
+  Adviser { period, routes_by_origin: announced.group_by(route => route.origin), routing }
 }
 
 fn Adviser.routes_of(self, networks: Set<Asn>) -> List<Announcement> {
@@ -97,7 +91,7 @@ fn Adviser.routes_of(self, networks: Set<Asn>) -> List<Announcement> {
 fn Adviser.advise(self, member: Member) -> Advice {
   own = @routes_of(member.networks)
   lost = losses(own.map(route => route.block), member.networks, @routing)
-  var lines = own.flat_map(route => actions(route, @registry, @period))
+  var lines = own.flat_map(route => actions(route, @routing.registry, @period))
   lines.extend(lost.map(loss => loss_line(loss, @period)))
   lines.sort_by(line => line_order(line))
   lines.dedup()

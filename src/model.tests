@@ -2,7 +2,6 @@
 // set of its addresses, and shares no logic with the program.
 import ./forecast { Period }
 import ./outages { Trouble }
-import ./registry { Registry }
 import ./routes { Announcement, Authorization, Status }
 import ./routing { Routing }
 import ./samples { announced, authorized }
@@ -67,10 +66,10 @@ pub fn World.accepts(self, route: Route, day: Int) -> Bool {
   @status(route, day) is :valid | :uncovered
 }
 
-pub fn World.routing(self) -> Routing {
-  permits = @permits.map(permit => permit.real())
+pub fn World.with_routing(self, check: fn(Routing)) {
+  (routes, permits) = (@routes.map(route => route.real()), @permits.map(permit => permit.real()))
   period = Period { now: samples.day(0), until: samples.day(last_day) }
-  Routing(@routes.map(route => route.real()), Registry(permits), period.span())
+  check(Routing(routes, permits, period.span()))
 }
 
 // What's wrong with an address on this day, for the member that has these networks.

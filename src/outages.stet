@@ -27,7 +27,8 @@ fn outages_of(block: Block, networks: Set<Asn>, routing: Routing) -> List<Outage
     taken = taken.union(holder.times)
   }
 
-  pieces.extend(taken.gaps(routing.span).map(span => Outage { trouble: :unreachable, span }))
+  pieces.extend(taken.gaps(routing.network.span)
+    .map(span => Outage { trouble: :unreachable, span }))
   unbroken(pieces)
 }
 

@@ -1,5 +1,4 @@
 import ./model { World, last_day }
-import ./registry { Registry }
 import ./routes { Authorization }
 import ./samples { announced, authorized, block, day }
 
@@ -30,7 +29,8 @@ test "the losses are the model's outages, in the largest blocks that share them"
     }
 
     own = world.routes.filter(route => networks.has(route.origin)).map(route => route.real().block)
-    found = losses(own, Set.of(networks), world.routing())
+    var found = List<Loss>()
+    world.with_routing(routing => found = losses(own, Set.of(networks), routing))
     expect Set.of(found) == expected
     expect found.size == expected.size
   }
@@ -39,7 +39,7 @@ test "the losses are the model's outages, in the largest blocks that share them"
 // Returns the losses of AS1, in a network where a route conflicts unless it's valid.
 fn losses_given(routes: [Announcement], permits: [Authorization]) -> List<Loss> {
   all = permits + [authorized("10.0.0.0/8", 8, 0)]
-  routing = Routing(routes, Registry(all), Span { starts: day(0), expires: day(30) })
+  routing = Routing(routes, all, Span { starts: day(0), expires: day(30) })
   losses(routes.filter(it => it.origin == 1).map(it => it.block), Set.of([Asn(1)]), routing)
 }
 

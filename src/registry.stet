@@ -38,21 +38,32 @@ pub fn Registry.covering(self, block: Block) -> List<Authorization> {
 // What the registry says of one route.
 pub data Backing { permits: List<Authorization>, valid: Times, covered: Times }
 
-pub fn Backing.new(route: Announcement, covering: [Authorization]) -> Backing {
-  claim every each: Authorization {
-    result.permits.has(each) == (covering.has(each) and each.permits(route))
-  }
-
-  claim every at: Moment {
-    result.valid.has(at) == any each in covering { each.matches(route, at) }
-  }
-
-  claim every at: Moment {
-    result.covered.has(at) == any each in covering { each.starts <= at < each.expires }
-  }
+pub fn Registry.backing(self, route: Announcement, covering: [Authorization]) -> Backing {
+  proved require are_covering(covering, @all, route.block)
+  claim result.is_of(route, @all)
 
   permits = covering.filter(each => each.permits(route))
-  Backing { valid: in_force(permits), covered: in_force(covering), permits }
+  (valid, covered) = (in_force(permits), in_force(covering))
+  prove every at: Moment {
+    valid.has(at) == any each in @all { each.matches(route, at) }
+  }
+
+  prove every at: Moment {
+    covered.has(at) == any each in @all { each.covers(route.block, at) }
+  }
+
+  Backing { permits, valid, covered }
+}
+
+// The backing agrees with the whole registry.
+pub spec fn Backing.is_of(self, route: Announcement, all: [Authorization]) -> Bool {
+  (every each: Authorization {
+    @permits.has(each) == (all.has(each) and each.permits(route))
+  })
+    and (every at: Moment { @valid.has(at) == (status(route, all, at) is :valid) })
+    and (every at: Moment {
+      @covered.has(at) == (status(route, all, at) is not :uncovered)
+    })
 }
 
 pub fn Backing.conflicts(self) -> Times { @covered.without(@valid) }

@@ -1,14 +1,21 @@
 // Which routes the routers accept, and when, as a tree of blocks. It knows nothing of members.
-import ./blocks { Block, address_spaces, sort_key }
-import ./registry { Backing, Registry }
-import ./routes { Announcement, Authorization }
+part proofs/routing
+
+import ./blocks {
+  Address, Block, address_spaces, holders_nest, holders_of_halves, sorts_before_its_parts, sort_key,
+}
+import ./registry { Registry, are_covering }
+import ./routes { Announcement, Authorization, status }
 import ./times { Span, Times }
 
 pub data Accepted { route: Announcement, times: Times }
 
-// Routers drop a route while it conflicts.
-fn accepted(route: Announcement, covering: [Authorization], span: Span) -> Accepted {
-  Accepted { route, times: Times.of(Backing(route, covering).conflicts().gaps(span)) }
+// Both listings, and the stretch of time that's asked about.
+pub data Network { announced: [Announcement], authorizations: [Authorization], span: Span }
+
+pub spec fn Network.accepts(self, route: Announcement, at: Moment) -> Bool {
+  opaque
+  @span.has(at) and status(route, @authorizations, at) is :valid | :uncovered
 }
 
 // The routes for a block and its subdivisions. The two summaries let a search stop as soon as all
@@ -22,9 +29,24 @@ pub data Branch {
 }
 
 fn Branch.new(block: Block, take routes: List<Accepted>, take parts: List<Branch>) -> Branch {
+  claim result.block == block, result.routes == old routes, result.parts == old parts
+  claim result.sums_up()
+
   own = Times.of(routes.flat_map(each => copy each.times.spans))
+  prove every at: Moment {
+    own.has(at) == any each in routes { each.times.has(at) }
+  }
+
   var somewhere = own, everywhere = own
-  for part in parts { somewhere = somewhere.union(part.somewhere) }
+  for done, part in parts {
+    invariant every at: Moment {
+      somewhere.has(at)
+        == (everywhere.has(at) or any each in parts[..done] { each.somewhere.has(at) })
+    }
+
+    somewhere = somewhere.union(part.somewhere)
+  }
+
   if parts is [low, high] and block.halves() == some([low.block, high.block]) {
     everywhere = everywhere.union(low.everywhere.intersection(high.everywhere))
   }
@@ -32,16 +54,62 @@ fn Branch.new(block: Block, take routes: List<Accepted>, take parts: List<Branch
   Branch { block, routes, parts, everywhere, somewhere }
 }
 
-type Builder { registry: read Registry, span: Span }
+type Builder { network: Network, registry: read Registry }
+  claim @registry.all == @network.authorizations
+
+// Routers drop a route while it conflicts.
+fn Builder.accepted(self, route: Announcement, covering: [Authorization]) -> Accepted {
+  proved require are_covering(covering, @network.authorizations, route.block)
+  claim result.route == route, @network.has_right_times(result)
+
+  Accepted {
+    route,
+    times: Times.of(@registry.backing(route, covering).conflicts().gaps(@network.span)),
+  }
+}
+
+fn Builder.all_accepted(
+  self,
+  routes: [Announcement],
+  _block: Block,
+  covering: [Authorization],
+) -> List<Accepted> {
+  proved require every route in routes { route.block == _block }
+  proved require are_covering(covering, @network.authorizations, _block)
+  claim every each in result { routes.has(each.route) and @network.has_right_times(each) }
+  claim every route in routes {
+    any each in result { each.route == route }
+  }
+
+  routes.map(route => @accepted(route, covering))
+}
 
 // `within` has the routes that lie within the block, in order of address, and `broader` has the
 // authorizations for the larger blocks that hold it.
 fn Builder.branch(self, block: Block, within: [Announcement], broader: [Authorization]) -> Branch? {
+  proved require in_address_order(within)
+  proved require every route: Announcement {
+    within.has(route) == (@network.announced.has(route) and block.contains(route.block))
+  }
+
+  proved require every each: Authorization {
+    broader.has(each) == (@registry.all.has(each) and each.block.encloses(block))
+  }
+
+  claim (result is none) == within.is_empty()
+  claim if result is some(branch) {
+    @network.is_right(branch)
+      and block.contains(branch.block)
+      and every route in within { branch.block.contains(route.block) }
+  }
+
   if within.is_empty() { return none }
 
   covering = broader + @registry.filed_under(block)
   here = within.partition_point(route => route.block == block)
+  proof own_block_sorts_first(block, within, here)
   var parts = if block.halves() is some(halves) {
+    proof holders_of_halves(block, halves[0], halves[1])
     @branches(halves, within[here..], covering)
   } else {
     []
@@ -50,7 +118,21 @@ fn Builder.branch(self, block: Block, within: [Announcement], broader: [Authoriz
   // A block where nothing is announced and nothing forks would only take up room.
   if here == 0 and parts.size == 1 { return parts.pop() }
 
-  Branch(block, within[..here].map(route => accepted(route, covering, @span)), parts)
+  prove are_covering(covering, @network.authorizations, block)
+  routes = @all_accepted(within[..here], block, covering)
+  prove every each in routes {
+    within[..here].has(each.route) and @network.has_right_times(each)
+  }
+
+  prove every route in @network.announced {
+    if block.encloses(route.block) { within[here..].has(route) and not block.is_single() }
+  } by {
+    holders_nest(route.block)
+  }
+
+  branch = Branch(block, routes, parts)
+  proof summaries_are_right(@network, branch)
+  branch
 }
 
 fn Builder.branches(
@@ -59,9 +141,39 @@ fn Builder.branches(
   within: [Announcement],
   broader: [Authorization],
 ) -> List<Branch> {
+  proved require in_address_order(within), blocks[0].precedes(blocks[1])
+  proved require every route: Announcement {
+    within.has(route)
+      == (@network.announced.has(route)
+        and (blocks[0].contains(route.block) or blocks[1].contains(route.block)))
+  }
+
+  proved require every block in blocks {
+    every each: Authorization {
+      broader.has(each) == (@registry.all.has(each) and each.block.encloses(block))
+    }
+  }
+
+  claim every part in result {
+    @network.is_right(part) and (blocks[0].contains(part.block) or blocks[1].contains(part.block))
+  }
+
+  claim are_apart(result)
+  claim every route in within {
+    any part in result { part.block.contains(route.block) }
+  }
+
   middle = within.partition_point(route => blocks[0].contains(route.block))
+  proof splits_in_two(blocks[0], blocks[1], within, middle)
   low = @branch(blocks[0], within[..middle], broader)
   high = @branch(blocks[1], within[middle..], broader)
+  prove if low is some(first) and high is some(second) {
+    not first.block.contains(second.block) and not second.block.contains(first.block)
+  } by {
+    if low is some(first) { holders_nest(first.block) }
+    if high is some(second) { holders_nest(second.block) }
+  }
+
   match take (low, high) {
     (some(first), some(second)) => [first, second]
     (some(only), none) | (none, some(only)) => [only]
@@ -70,17 +182,61 @@ fn Builder.branches(
 }
 
 // `families` has a branch for IPv4 and one for IPv6, if they have routes.
-pub type Routing { pub readonly span: Span, pub readonly families: List<Branch> }
+pub type Routing {
+  pub readonly network: Network,
+  pub readonly registry: Registry,
+  pub readonly families: List<Branch>,
+}
+  claim @registry.all == @network.authorizations
+  claim @network.are_right(@families)
+  claim every route in @network.announced {
+    any part in @families { part.block.contains(route.block) }
+  }
 
-pub fn Routing.new(announced: [Announcement], registry: Registry, span: Span) -> Routing {
+pub fn Routing.new(
+  announced: [Announcement],
+  authorizations: [Authorization],
+  span: Span,
+) -> Routing {
+  claim result.network == Network { announced, authorizations, span }
+
+  network = Network { announced, authorizations, span }
+  registry = Registry(authorizations)
   in_order = announced.sorted_by(route => sort_key(route.block))
-  Routing { span, families: Builder { registry, span }.branches(address_spaces(), in_order, []) }
+  families = Builder { network, registry }.branches(address_spaces(), in_order, [])
+  Routing { network, registry, families }
 }
 
 // Returns the routes that hold the whole block.
-pub fn Routing.holding(self, block: Block) -> List<Accepted> { holding_in(@families, block) }
+pub fn Routing.holding(self, block: Block) -> List<Accepted> {
+  claim every each in result {
+    @network.announced.has(each.route)
+      and each.route.block.contains(block)
+      and @network.has_right_times(each)
+  }
 
-fn holding_in(parts: [Branch], block: Block) -> List<Accepted> {
+  claim every route in @network.announced {
+    if route.block.contains(block) {
+      any each in result { each.route == route }
+    }
+  }
+
+  @network.holding_in(@families, block)
+}
+
+fn Network.holding_in(self, parts: [Branch], block: Block) -> List<Accepted> {
+  proved require @are_right(parts)
+  claim every each in result {
+    @announced.has(each.route) and each.route.block.contains(block) and @has_right_times(each)
+  }
+
+  claim every route in @announced {
+    if route.block.contains(block) and any part in parts { part.block.contains(route.block) } {
+      any each in result { each.route == route }
+    }
+  }
+
+  proof holders_nest(block)
   part = parts.first_where(each => each.block.contains(block)) else return []
-  holding_in(part.parts, block) + part.routes
+  @holding_in(part.parts, block) + part.routes
 }

@@ -15,15 +15,17 @@ fn check_summaries(world: World, parts: [Branch], number: Int) {
 }
 
 test "each branch knows when all or some of its addresses are carried" (world: World) {
-  routing = world.routing()
-  for number in 0..=last_day { check_summaries(world, routing.families, number) }
+  world.with_routing(routing => {
+    for number in 0..=last_day { check_summaries(world, routing.families, number) }
+  })
 }
 
 test "the routes that hold a block are accepted when the model says" (
   world: World,
   span: model.Span,
 ) {
-  found = world.routing().holding(block(span.text()))
+  var found = List<Accepted>()
+  world.with_routing(routing => found = routing.holding(block(span.text())))
   expected = world.routes.filter(route => route.span.holds(span))
   expect found.size == expected.size
 
@@ -37,7 +39,7 @@ test "the routes that hold a block are accepted when the model says" (
 
 test "IPv4 and IPv6 never hold each other" {
   routes = [announced("::/0", 6), announced("0.0.0.0/0", 4)]
-  routing = Routing(routes, Registry([]), Span { starts: day(0), expires: day(1) })
+  routing = Routing(routes, [], Span { starts: day(0), expires: day(1) })
   expect routing.holding(block("10.0.0.1/32")).map(each => each.route.origin) == [4]
   expect routing.holding(block("::ffff:10.0.0.1/128")).map(each => each.route.origin) == [6]
 }

@@ -102,11 +102,53 @@ pub proof fn one_holder_of_each_length(first: Block, second: Block, inner: Block
 
 // ## Nesting and halving
 
-pub proof fn nesting(outer: Block, middle: Block, inner: Block) {
+proof fn nesting(outer: Block, middle: Block, inner: Block) {
   require middle.contains(inner)
 
   claim outer.contains(middle)
     == (outer.contains(inner) and outer.prefix_length() <= middle.prefix_length())
+}
+
+// The blocks that hold any one block lie one inside another.
+pub proof fn holders_nest(inner: Block) {
+  claim every outer: Block {
+    every middle: Block {
+      if middle.contains(inner) {
+        outer.contains(middle)
+          == (outer.contains(inner) and outer.prefix_length() <= middle.prefix_length())
+      }
+    }
+  } by {
+    nesting(outer, middle, inner)
+  }
+
+  claim every first: Block {
+    every second: Block {
+      if first.contains(inner)
+          and second.contains(inner)
+          and first.prefix_length() == second.prefix_length() {
+        first == second
+      }
+    }
+  } by {
+    one_holder_of_each_length(first, second, inner)
+  }
+}
+
+pub proof fn holders_of_halves(whole: Block, low: Block, high: Block) {
+  require whole.splits_into(low, high)
+
+  claim every outer: Block { outer.encloses(low) == outer.contains(whole) } by { holders_nest(low) }
+  claim every outer: Block { outer.encloses(high) == outer.contains(whole) } by {
+    holders_nest(high)
+  }
+}
+
+pub proof fn sorts_before_its_parts(outer: Block, inner: Block) {
+  claim if outer.encloses(inner) { sort_key(outer) < sort_key(inner) }
+
+  contains_by_numbers(outer, inner)
+  holders_nest(inner)
 }
 
 proof fn contains_by_numbers(outer: Block, inner: Block) {
