@@ -120,6 +120,11 @@ The totals:
   every address in turn. None is counted twice or left out. That includes the addresses with no valid
   route, and those that will lose every one. Working out the totals never panics.
 
+The members' report:
+- Now and at every moment of the period, a member's lines list an address as unreachable, or as
+  diverted to a network, exactly when the whole of both listings make it so. That holds whichever other
+  members there are. Writing those lines out as text is only tested.
+
 Reading the servers, for both the collector and the registry:
 - A change from a feed is applied only if it's the very next one of the same session, and then
   exactly. It's never applied if it removes a doubled entry. So if a server counts its copies, the
@@ -137,6 +142,7 @@ The command:
 - It reads the announcements, then the authorizations, then the clock. It judges just those entries,
   from that moment until exactly `--days` later.
 - It never judges an empty listing.
+- It starts on the listings only once any members file has been read and accepted.
 
 ## What's only tested
 - That a healthy server's listing is accepted, and that a gap is mended if a reload can mend it. The
@@ -148,12 +154,16 @@ The command:
   aren't followed, and the waits between reloads. Also that other malformed entries are refused.
 - That authorizations aren't read as announcements, and that one URL can't be given for both servers.
 - That the period includes its last moment and not its first, which the proofs take as its definition.
+- In the members' report: reading the file, the `renew` and `authorize or withdraw` lines, the order of
+  the lines and the two totals. Also that each outage is given whole, and in the fewest blocks.
+- That a member with routes is `ok` exactly when none of them needs attention, and that its lines are
+  the very same whoever else is listed.
 - How long a report takes, on a million routes and on crowded blocks.
 - The report's text, including which figure goes in which row, and the exit codes.
 
-The judging and the totals are also compared with two independent models on generated networks. The
-command runs against fake servers that fail, stall and lose changes, and over real sockets. No test
-uses https.
+The judging, the totals and the members' lines are also compared with two independent models on
+generated networks. The command runs against fake servers that fail, stall and lose changes, and over
+real sockets. No test uses https.
 
 ## What can't be checked
 A listing is only compared with what the server has said in this run. If the snapshot and every page

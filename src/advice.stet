@@ -2,10 +2,10 @@
 import ./blocks { Block, sort_key }
 import ./forecast { Period }
 import ./members { Member }
-import ./outages { Loss, Trouble, losses }
+import ./outages { Case, Loss, Trouble, is_lost, losses, suffers }
 import ./registry { Backing, Registry }
 import ./routes { Announcement, Asn, Authorization }
-import ./routing { Routing }
+import ./routing { Network, Routing }
 
 pub type Notice =
   | renew(origin: Asn, max_length: u8)
@@ -14,6 +14,24 @@ pub type Notice =
 
 // What's already so is at the period's `now`.
 pub data Line { at: Moment, block: Block, notice: Notice }
+
+// Whether the line says that the address has this trouble at this moment.
+spec fn Line.lists(self, case: Case) -> Bool {
+  @notice is :outage(trouble, until)
+    and trouble == case.trouble
+    and @block.contains(case.address)
+    and @at <= case.at
+    and not (until is some(end) and end <= case.at)
+}
+
+// Throughout the network's span, the lines list an address just when it's in trouble.
+spec fn are_exact(lines: [Line], network: Network, networks: Set<Asn>) -> Bool {
+  every case: Case {
+    if network.span.has(case.at) {
+      (any line in lines { line.lists(case) }) == suffers(network, networks, case)
+    }
+  }
+}
 
 pub data Advice { name: Text, has_routes: Bool, lines: List<Line> }
 
@@ -43,6 +61,8 @@ fn unbacked_conflict(backing: Backing, period: Period) -> Moment? {
 
 // Returns what has to be done about one route.
 fn actions(route: Announcement, registry: Registry, period: Period) -> List<Line> {
+  claim every line in result { line.notice is not :outage(_, _) }
+
   backing = registry.backing(route, registry.covering(route.block))
   var lines = renewals(backing, period)
   if unbacked_conflict(backing, period) is some(at) {
@@ -54,8 +74,18 @@ fn actions(route: Announcement, registry: Registry, period: Period) -> List<Line
 
 fn loss_line(loss: Loss, period: Period) -> Line {
   span = loss.outage.span
-  until = if period.has(span.expires) { span.expires } else { none }
+  until = if span.expires <= period.until { span.expires } else { none }
   Line { at: span.starts, block: loss.block, notice: :outage(loss.outage.trouble, until) }
+}
+
+fn loss_lines(lost: [Loss], period: Period) -> List<Line> {
+  claim every case: Case {
+    if case.at <= period.until {
+      (any line in result { line.lists(case) }) == is_lost(lost, case)
+    }
+  }
+
+  lost.map(loss => loss_line(loss, period))
 }
 
 // Outages need no network to break a tie, since an address has only one at a time.
@@ -67,21 +97,51 @@ fn line_order(line: Line) -> (Moment, Int, (Int, u64, u64, Int), Asn, u8) {
   }
 }
 
+fn in_order(take lines: List<Line>) -> List<Line> {
+  claim every line: Line { result.has(line) == (old lines).has(line) }
+
+  lines.sort_by(line => line_order(line))
+  lines.dedup()
+  lines
+}
+
 // Both listings, arranged for advising. It's made without the members, so none can affect another.
 type Adviser { period: Period, routes_by_origin: Map<Asn, List<Announcement>>, routing: Routing }
+  claim @routing.network.span.expires == @period.until + 1us
+  claim every origin, routes in @routes_by_origin {
+    every route in routes {
+      route.origin == origin and @routing.network.announced.has(route)
+    }
+  }
+  claim every route in @routing.network.announced {
+    @routes_by_origin.get(route.origin) is some(routes) and routes.has(route)
+  }
 
 fn Adviser.new(
   announced: [Announcement],
   authorizations: [Authorization],
   period: Period,
 ) -> Adviser {
+  claim result.routing.network == Network { announced, authorizations, span: period.span() }
+
   routing = Routing(announced, authorizations, period.span())
   Adviser { period, routes_by_origin: announced.group_by(route => route.origin), routing }
 }
 
 fn Adviser.routes_of(self, networks: Set<Asn>) -> List<Announcement> {
+  claim every route: Announcement {
+    result.has(route) == (@routing.network.announced.has(route) and networks.has(route.origin))
+  }
+
   var own = List<Announcement>()
   for network in networks {
+    invariant every route: Announcement {
+      own.has(route)
+        == (@routing.network.announced.has(route)
+          and networks.has(route.origin)
+          and not _rest.has(route.origin))
+    }
+
     if @routes_by_origin.get(network) is some(routes) { own.extend(routes) }
   }
 
@@ -89,12 +149,13 @@ fn Adviser.routes_of(self, networks: Set<Asn>) -> List<Announcement> {
 }
 
 fn Adviser.advise(self, member: Member) -> Advice {
+  claim are_exact(result.lines, @routing.network, member.networks)
+
   own = @routes_of(member.networks)
   lost = losses(own.map(route => route.block), member.networks, @routing)
-  var lines = own.flat_map(route => actions(route, @routing.registry, @period))
-  lines.extend(lost.map(loss => loss_line(loss, @period)))
-  lines.sort_by(line => line_order(line))
-  lines.dedup()
+  to_do = own.flat_map(route => actions(route, @routing.registry, @period))
+  prove every line in to_do { line.notice is not :outage(_, _) }
+  lines = in_order(to_do + loss_lines(lost, @period))
   Advice { name: member.name, has_routes: not own.is_empty(), lines }
 }
 
@@ -105,6 +166,15 @@ pub fn advise(
   authorizations: [Authorization],
   period: Period,
 ) -> List<Advice> {
+  claim result.size == members.size
+  claim every i in 0..members.size {
+    are_exact(
+      result[i].lines,
+      Network { announced, authorizations, span: period.span() },
+      members[i].networks,
+    )
+  }
+
   adviser = Adviser(announced, authorizations, period)
   members.map(member => adviser.advise(member))
 }
