@@ -10,8 +10,8 @@ None.
    the listing is loaded again.
 3. If my announcement will lose its backing in the period that I asked about, even briefly, I'm told
    when. I'm never warned of a change that won't happen.
-4. The full report tells me that another route would carry my traffic only if it holds my whole block
-   and is itself valid at that time. If there is such a route, I'm told.
+4. The full report, with or without `--only`, tells me that another route would carry my traffic only
+   if it holds my whole block and is itself valid at that time. If there is such a route, I'm told.
 5. No total counts an address twice, or leaves one out.
 6. If a server fails or sends nonsense, I get an error, and never a report made from part of the data.
 7. My route is never called conflicting, or left out, because one of two copies of an entry was
@@ -22,6 +22,9 @@ None.
     is so, however brief.
 11. If I'm a member with routes, I'm `ok` exactly when none of them needs attention in the full report.
 12. My lines never depend on which other members the file lists.
+13. With `--only`, every announcement inside my blocks is listed once, and no other is listed.
+14. A report with `--only` exits 0 exactly when some announcement is inside, and none of those needs
+    attention.
 
 ## Other rules
 - The servers speak the protocol that README.md gives. No credentials are sent.
@@ -80,3 +83,11 @@ None.
 - An authorization that's never in force gets no `renew` line.
 - An uncovered route from AS 0 is accepted like any other, so traffic can be `diverted to AS0`.
 - An address that's unreachable at one time and diverted at another is in both of those totals.
+- `--only` chooses what's reported, and not what's consulted. An announcement inside has the same lines
+  as in the full report, so its fallback may be a route that's left out.
+- With `--only`, the totals count the addresses of the announcements inside, and not the rest of the
+  blocks. For "With no valid route now" and "Losing every valid route", a valid route that's left out
+  still counts as one.
+- The `Only` line drops a block that's given again, however it's spelled, but not one that lies within
+  another.
+- `--only` with `--members` is refused before the members file is read.
