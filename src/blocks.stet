@@ -85,6 +85,45 @@ pub fn sort_key(block: Block) -> (Int, u64, u64, Int) {
   }
 }
 
+// Returns blocks that hold the same addresses, and don't overlap.
+pub fn outermost(blocks: [Block]) -> List<Block> {
+  claim every kept in result { blocks.has(kept) }
+  claim every block in blocks {
+    any kept in result { kept.contains(block) }
+  }
+
+  claim every i in 0..result.size {
+    every j in 0..i { not result[j].overlaps(result[i]) }
+  }
+
+  // In this order, a block's subdivisions come straight after it.
+  in_order = blocks.sorted_by(block => sort_key(block))
+  var kept = List<Block>()
+  for at, block in in_order {
+    invariant every each in kept { in_order[..at].has(each) }
+    invariant every done in in_order[..at] {
+      any each in kept { each.contains(done) }
+    }
+
+    invariant every i in 0..kept.size {
+      every j in 0..i { lies_before(kept[j], kept[i]) }
+    }
+
+    if kept.last() is some(last) {
+      proof inside_or_after(last, block)
+      prove every each in kept {
+        if lies_before(each, last) and lies_before(last, block) { lies_before(each, block) }
+      } by {
+        before_is_transitive(each, last, block)
+      }
+    }
+
+    if not (kept.last() is some(last) and last.contains(block)) { kept.push(block) }
+  }
+
+  kept
+}
+
 // Returns all of IPv4 and all of IPv6.
 pub fn address_spaces() -> [Block; 2] {
   claim result[0].prefix_length() == 0, result[1].prefix_length() == 0

@@ -4,7 +4,7 @@ part proofs/totals, proofs/groups
 import big { Nat }
 import ./audit { Finding, audit, has_a_finding, has_its_fallbacks, is_right }
 import ./blocks {
-  Block, Family, address_bits, all_or_none, fits_its_family, overlapping_is_nesting, sort_key,
+  Block, Family, address_bits, all_or_none, fits_its_family, outermost, sharing_is_overlapping,
 }
 import ./forecast { Period }
 import ./routes { Announcement, Authorization, Status, status }
@@ -35,45 +35,6 @@ spec fn all_addresses(family: Family) -> [Int] { range_list(0, big.power(2, fami
 
 spec fn any_has(blocks: [Block], family: Family, address: Int) -> Bool {
   any block in blocks { block.has(family, address) }
-}
-
-// Returns blocks that hold the same addresses, and don't overlap.
-fn outermost(blocks: [Block]) -> List<Block> {
-  claim every kept in result { blocks.has(kept) }
-  claim every block in blocks {
-    any kept in result { kept.contains(block) }
-  }
-
-  claim every i in 0..result.size {
-    every j in 0..i { not result[j].overlaps(result[i]) }
-  }
-
-  // In this order, a block's subdivisions come straight after it.
-  in_order = blocks.sorted_by(block => sort_key(block))
-  var kept = List<Block>()
-  for at, block in in_order {
-    invariant every each in kept { in_order[..at].has(each) }
-    invariant every done in in_order[..at] {
-      any each in kept { each.contains(done) }
-    }
-
-    invariant every i in 0..kept.size {
-      every j in 0..i { lies_before(kept[j], kept[i]) }
-    }
-
-    if kept.last() is some(last) {
-      proof inside_or_after(last, block)
-      prove every each in kept {
-        if lies_before(each, last) and lies_before(last, block) { lies_before(each, block) }
-      } by {
-        before_is_transitive(each, last, block)
-      }
-    }
-
-    if not (kept.last() is some(last) and last.contains(block)) { kept.push(block) }
-  }
-
-  kept
 }
 
 spec fn ipv4_size(block: Block) -> Int {

@@ -90,7 +90,7 @@ pub proof fn fits_its_family(block: Block) {
   )
 }
 
-pub proof fn overlapping_is_nesting(first: Block, second: Block) {
+proof fn overlapping_is_nesting(first: Block, second: Block) {
   claim first.overlaps(second) == (first.contains(second) or second.contains(first))
 }
 
@@ -228,5 +228,51 @@ proof fn these_are_halves(whole: Block, middle: Addr, low: Block, high: Block) {
   } by {
     contains_by_numbers(low, first)
     contains_by_numbers(high, second)
+  }
+}
+
+// ## Why one pass over sorted blocks finds every overlap
+
+spec fn lies_before(first: Block, second: Block) -> Bool {
+  sort_key(first) <= sort_key(second) and not first.overlaps(second)
+}
+
+proof fn inside_or_after(first: Block, second: Block) {
+  require sort_key(first) <= sort_key(second)
+
+  claim first.contains(second) or lies_before(first, second)
+}
+
+proof fn before_is_transitive(first: Block, second: Block, third: Block) {
+  claim if lies_before(first, second) and lies_before(second, third) { lies_before(first, third) }
+
+  // As ranges of numbers, each ends before the next starts.
+  before_by_numbers(second, third)
+  before_by_numbers(first, second)
+  before_by_numbers(first, third)
+}
+
+proof fn before_by_numbers(first: Block, second: Block) {
+  claim lies_before(first, second)
+    == if first.family() == second.family() {
+      first.start() + first.size() <= second.start()
+    } else {
+      first.family() is :v4
+    }
+
+  overlapping_is_nesting(first, second)
+  sharing_is_overlapping(first, second, second.family(), second.start())
+  if first.contains(second) { all_or_none(first, second, second.family(), second.start()) }
+}
+
+pub proof fn sharing_is_overlapping(first: Block, second: Block, family: Family, address: Int) {
+  claim if first.has(family, address) and second.has(family, address) { first.overlaps(second) }
+
+  if first.has(family, address) and second.has(family, address) {
+    if first.prefix_length() <= second.prefix_length() {
+      all_or_none(first, second, family, address)
+    } else {
+      all_or_none(second, first, family, address)
+    }
   }
 }

@@ -1,39 +1,5 @@
-// Why one pass over sorted blocks finds every overlap.
+// Why adding up sizes counts addresses.
 part of totals
-
-spec fn lies_before(first: Block, second: Block) -> Bool {
-  sort_key(first) <= sort_key(second) and not first.overlaps(second)
-}
-
-proof fn inside_or_after(first: Block, second: Block) {
-  require sort_key(first) <= sort_key(second)
-
-  claim first.contains(second) or lies_before(first, second)
-}
-
-proof fn before_is_transitive(first: Block, second: Block, third: Block) {
-  claim if lies_before(first, second) and lies_before(second, third) { lies_before(first, third) }
-
-  // As ranges of numbers, each ends before the next starts.
-  before_by_numbers(second, third)
-  before_by_numbers(first, second)
-  before_by_numbers(first, third)
-}
-
-proof fn before_by_numbers(first: Block, second: Block) {
-  claim lies_before(first, second)
-    == if first.family() == second.family() {
-      first.start() + first.size() <= second.start()
-    } else {
-      first.family() is :v4
-    }
-
-  overlapping_is_nesting(first, second)
-  sharing_is_overlapping(first, second, second.family(), second.start())
-  if first.contains(second) { all_or_none(first, second, second.family(), second.start()) }
-}
-
-// ## Why adding up sizes counts addresses
 
 spec fn are_separate(blocks: [Block]) -> Bool {
   every i in 0..blocks.size {
@@ -73,18 +39,6 @@ proof fn size_counts_the_addresses(block: Block, family: Family) {
 
   fits_its_family(block)
   count_below(block, family, big.power(2, family.bits()))
-}
-
-proof fn sharing_is_overlapping(first: Block, second: Block, family: Family, address: Int) {
-  claim if first.has(family, address) and second.has(family, address) { first.overlaps(second) }
-
-  if first.has(family, address) and second.has(family, address) {
-    if first.prefix_length() <= second.prefix_length() {
-      all_or_none(first, second, family, address)
-    } else {
-      all_or_none(second, first, family, address)
-    }
-  }
 }
 
 proof fn separate_sizes_add_up(blocks: [Block], family: Family) {
