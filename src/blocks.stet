@@ -96,6 +96,8 @@ pub fn outermost(blocks: [Block]) -> List<Block> {
     every j in 0..i { not result[j].overlaps(result[i]) }
   }
 
+  claim are_in_order(result)
+
   // In this order, a block's subdivisions come straight after it.
   in_order = blocks.sorted_by(block => sort_key(block))
   var kept = List<Block>()
@@ -105,9 +107,7 @@ pub fn outermost(blocks: [Block]) -> List<Block> {
       any each in kept { each.contains(done) }
     }
 
-    invariant every i in 0..kept.size {
-      every j in 0..i { lies_before(kept[j], kept[i]) }
-    }
+    invariant are_in_order(kept)
 
     if kept.last() is some(last) {
       proof inside_or_after(last, block)
@@ -122,6 +122,24 @@ pub fn outermost(blocks: [Block]) -> List<Block> {
   }
 
   kept
+}
+
+// Some blocks and their subdivisions. It's quick to ask about, however many blocks there are.
+pub type Region { separate: List<Block> }
+  claim are_in_order(@separate)
+
+pub fn Region.new(blocks: [Block]) -> Region {
+  claim every inner: Block { result.contains(inner) == any_contains(blocks, inner) }
+
+  Region { separate: outermost(blocks) }
+}
+
+pub fn Region.contains(self, inner: Block) -> Bool {
+  claim result == any_contains(@separate, inner)
+
+  // They don't overlap, so only the last that doesn't sort after it can hold it.
+  after = @separate.partition_point(block => sort_key(block) <= sort_key(inner))
+  after > 0 and @separate[after - 1].contains(inner)
 }
 
 // Returns all of IPv4 and all of IPv6.

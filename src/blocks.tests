@@ -1,3 +1,4 @@
+import ./model { Span }
 import ./samples { block }
 
 fn halves_of(text: Str) -> Text? { block(text).halves().map(both => "{both[0]} {both[1]}") }
@@ -31,4 +32,22 @@ test "any set of eight addresses becomes the largest blocks that lie within it" 
 
     expect fewest(chosen.reversed()) == Set.of(largest).keys()
   }
+}
+
+test "a region has its blocks and their subdivisions, and nothing broader or beside them" {
+  texts = ["2001:db8::/32", "10.1.8.0/24", "10.1.0.0/17", "10.1.128.0/17", "10.1.0.0/17"]
+  region = Region(texts.map(text => block(text)))
+  expect region.contains(
+    block(each("10.1.0.0/17", "10.1.9.0/24", "10.1.255.255/32", "2001:db8::1/128"))
+  )
+
+  // The first of these is made up of two of the blocks, but it's a subdivision of neither.
+  expect not region.contains(
+    block(each("10.1.0.0/16", "10.0.255.255/32", "10.2.0.0/24", "::ffff:10.1.0.0/120", "::/0"))
+  )
+}
+
+test "a region is the same as asking each of its blocks" (blocks: List<Span>, inner: Span) {
+  expect Region(blocks.map(span => block(span.text()))).contains(block(inner.text()))
+    == blocks.any(span => span.holds(inner))
 }

@@ -237,6 +237,12 @@ spec fn lies_before(first: Block, second: Block) -> Bool {
   sort_key(first) <= sort_key(second) and not first.overlaps(second)
 }
 
+spec fn are_in_order(blocks: [Block]) -> Bool {
+  every i in 0..blocks.size {
+    every j in 0..i { lies_before(blocks[j], blocks[i]) }
+  }
+}
+
 proof fn inside_or_after(first: Block, second: Block) {
   require sort_key(first) <= sort_key(second)
 
