@@ -1,7 +1,9 @@
-// Judges every announcement against the whole registry.
+// Judges announcements against the whole registry.
 part proofs/audit
 
-import ./blocks { Block, holding, one_holder_of_each_length, sort_key }
+import ./blocks {
+  Block, Region, address_spaces, any_contains, holding, one_holder_of_each_length, sort_key,
+}
 import ./forecast { Change, Period, changes }
 import ./routes { Announcement, Authorization, status }
 import ./standing { Standing, standing }
@@ -49,22 +51,30 @@ fn Index.judge(self, route: Announcement, period: Period) -> Finding {
   }
 }
 
-// Returns a finding for each announcement, in order of address.
+// Returns a finding for each announcement that's inside one of `blocks`, in order of address. The
+// others get none, but they may still be fallbacks.
 pub fn audit(
   announced: [Announcement],
   authorizations: [Authorization],
   period: Period,
+  blocks: [Block] = address_spaces(),
 ) -> List<Finding> {
-  claim is_permutation(result.map(finding => finding.route), announced)
+  claim is_permutation(result.map(finding => finding.route), inside(announced, blocks))
   claim every finding in result { is_right(finding, announced, authorizations, period) }
-  claim has_its_fallbacks(result)
+  claim has_its_fallbacks(result, blocks)
 
   index = Index.new(announced, authorizations)
-  in_order = announced.sorted_by(route => (sort_key(route.block), route.origin))
+  region = Region(blocks)
+  var in_order = announced.filter(route => region.contains(route.block))
+  in_order.sort_by(route => (sort_key(route.block), route.origin))
   findings = in_order.map(route => index.judge(route, period))
   prove findings.map(finding => finding.route) == in_order
-  proof fallbacks_have_findings(findings, announced, authorizations, period)
+  proof fallbacks_have_findings(findings, announced, authorizations, period, blocks)
   findings
+}
+
+pub spec fn inside(announced: [Announcement], blocks: [Block]) -> [Announcement] {
+  announced.filter(route => any_contains(blocks, route.block))
 }
 
 // The finding agrees with the whole of both listings, at every moment of the period.
@@ -91,12 +101,14 @@ pub spec fn is_right(
     }
 }
 
-// Each route's fallback holds its block, and has a finding of its own that calls it valid.
-pub spec fn has_its_fallbacks(findings: [Finding]) -> Bool {
+// Each route's fallback holds its block. If it's inside too, its own finding calls it valid.
+spec fn has_its_fallbacks(findings: [Finding], blocks: [Block]) -> Bool {
   every finding in findings {
     if finding.now.fallback is some(other) {
       other.block.contains(finding.route.block)
-        and any each in findings { each.route == other and each.now.status is :valid }
+        and if any_contains(blocks, other.block) {
+          any each in findings { each.route == other and each.now.status is :valid }
+        }
     }
   }
 }

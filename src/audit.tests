@@ -1,4 +1,4 @@
-import ./model { World, last_day }
+import ./model { Route, Span, World, last_day }
 import ./samples { announced, authorized, day }
 
 test "findings are in order of address, with IPv4 first" {
@@ -34,6 +34,20 @@ test "a route needs attention if it conflicts at any time, or loses a backing th
   expect needs_attention_with([Authorization { ..own, expires: day(6) }])
 }
 
+fn model_finding(world: World, route: Route) -> Finding {
+  days = List.filled_by(last_day + 1, number => {
+    Standing { status: world.status(route, number), fallback: world.fallback(route, number) }
+  })
+
+  var expected = Finding { route: route.real(), now: days[0], changes: [] }
+  for number in 1..=last_day {
+    change = Change { at: day(number), before: days[number - 1], after: days[number] }
+    if change.after != change.before { expected.changes.push(change) }
+  }
+
+  expected
+}
+
 test "the findings match the model on every day" (world: World) {
   findings = audit(
     world.routes.map(route => route.real()),
@@ -42,17 +56,21 @@ test "the findings match the model on every day" (world: World) {
   )
   expect findings.size == world.routes.size
 
-  for route in world.routes {
-    days = List.filled_by(last_day + 1, number => {
-      Standing { status: world.status(route, number), fallback: world.fallback(route, number) }
-    })
+  for route in world.routes { expect findings.has(model_finding(world, route)) }
+}
 
-    var expected = Finding { route: route.real(), now: days[0], changes: [] }
-    for number in 1..=last_day {
-      change = Change { at: day(number), before: days[number - 1], after: days[number] }
-      if change.after != change.before { expected.changes.push(change) }
-    }
+test "just the routes inside some blocks get findings, which still go by all the routes" (
+  world: World,
+  blocks: List<Span>,
+) {
+  findings = audit(
+    world.routes.map(route => route.real()),
+    world.permits.map(permit => permit.real()),
+    Period { now: day(0), until: day(last_day) },
+    blocks.map(span => span.real()),
+  )
+  in_order = world.inside(blocks)
+    .sorted_by(route => { (route.span.addresses()[0], route.span.depth, route.origin) })
 
-    expect findings.has(expected)
-  }
+  expect findings == in_order.map(route => model_finding(world, route))
 }

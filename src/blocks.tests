@@ -48,6 +48,6 @@ test "a region has its blocks and their subdivisions, and nothing broader or bes
 }
 
 test "a region is the same as asking each of its blocks" (blocks: List<Span>, inner: Span) {
-  expect Region(blocks.map(span => block(span.text()))).contains(block(inner.text()))
+  expect Region(blocks.map(span => span.real())).contains(inner.real())
     == blocks.any(span => span.holds(inner))
 }

@@ -1,10 +1,11 @@
 // A slow model of the spec, in a world of eight addresses and a few days. It treats a block as the
 // set of its addresses, and shares no logic with the program.
+import ./blocks { Block }
 import ./forecast { Period }
 import ./outages { Trouble }
 import ./routes { Announcement, Authorization, Status }
 import ./routing { Routing }
-import ./samples { announced, authorized }
+import ./samples { announced, authorized, block }
 
 pub const last_day = 4
 
@@ -33,10 +34,17 @@ pub fn Span.holds(self, other: Span) -> Bool {
 
 pub fn Span.text(self) -> Text { "10.0.0.{@addresses()[0]}/{29 + @depth}" }
 
+pub fn Span.real(self) -> Block { block(@text()) }
+
 pub fn Route.real(self) -> Announcement { announced(@span.text(), @origin) }
 
 pub fn Permit.real(self) -> Authorization {
   authorized(@span.text(), u8(29 + @max_depth), @origin, @starts, @expires)
+}
+
+// The routes that a report on just these blocks is about.
+pub fn World.inside(self, blocks: [Span]) -> List<Route> {
+  @routes.filter(route => blocks.any(each => each.holds(route.span)))
 }
 
 pub fn World.status(self, route: Route, day: Int) -> Status {

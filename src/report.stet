@@ -1,7 +1,7 @@
 // Writes the findings for people to read.
 import time
 import unicode
-import ./audit { Finding, has_its_fallbacks }
+import ./audit { Finding }
 import ./forecast { Change }
 import ./routes { Announcement, Status }
 import ./standing { Standing }
@@ -91,8 +91,6 @@ fn totals_section(sums: Totals, period: Str) -> Text {
 
 // `days` is the length of the period that the findings look ahead.
 pub fn report(findings: [Finding], days: Int) -> Text {
-  proved require has_its_fallbacks(findings)
-
   period = "within {days.with_noun("day", "days")}"
   sections: List<Text> = [
     routes_section("Conflicting", findings, status => status.is_conflicting()),

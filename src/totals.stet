@@ -2,7 +2,7 @@
 part proofs/totals, proofs/groups
 
 import big { Nat }
-import ./audit { Finding, audit, has_a_finding, has_its_fallbacks, is_right }
+import ./audit { Finding, audit, has_a_finding, is_right }
 import ./blocks {
   Block, Family, address_bits, all_or_none, fits_its_family, outermost, sharing_is_overlapping,
 }
@@ -22,7 +22,8 @@ pub data Totals {
   uncovered: Tally,
   // Announced addresses that no valid route holds now.
   without_valid_route: Addresses,
-  // Addresses that a valid route holds now, and that none will at some moment of the period.
+  // Announced addresses that a valid route holds now, and that none will at some moment of the
+  // period.
   losing_valid_route: Addresses,
 }
 
@@ -90,8 +91,9 @@ fn Addresses.without(self, part: Addresses) -> Addresses {
   }
 }
 
-// The routes that are counted together. A lasting route's block always has a valid route.
-type Group = announced | valid | conflicting | uncovered | lasting
+// The routes that are counted together. A carried route's block has a valid route now, which may
+// be a fallback that isn't among the findings. A lasting route's block always has one.
+type Group = announced | valid | conflicting | uncovered | carried | lasting
 
 // An address may pass from one valid route to another, and so always have one. The most specific
 // announcement that holds it sees all of those routes as its fallbacks.
@@ -105,6 +107,7 @@ fn Group.has(self, finding: Finding) -> Bool {
     :valid => finding.now.status is :valid
     :conflicting => finding.now.status.is_conflicting()
     :uncovered => finding.now.status is :uncovered
+    :carried => finding.now.has_valid_route()
     :lasting => always_has_valid_route(finding)
   }
 }
@@ -139,29 +142,28 @@ fn tally(findings: [Finding], group: Group) -> Tally {
 }
 
 pub fn totals(findings: [Finding]) -> Totals {
-  proved require has_its_fallbacks(findings)
-
   claim never panics
   claim result.announced.is_of(:announced, findings), result.valid.is_of(:valid, findings)
   claim result.conflicting.is_of(:conflicting, findings)
   claim result.uncovered.is_of(:uncovered, findings)
   claim every family: Family {
-    result.without_valid_route.of(family) == count_outside(:valid, :announced, findings, family)
-      and result.losing_valid_route.of(family) == count_outside(:lasting, :valid, findings, family)
+    result.without_valid_route.of(family) == count_outside(:carried, :announced, findings, family)
+      and result.losing_valid_route.of(family)
+        == count_outside(:lasting, :carried, findings, family)
   }
 
   proof subtracting_is_right(findings, :v4)
   proof subtracting_is_right(findings, :v6)
   announced = tally(findings, :announced)
-  valid = tally(findings, :valid)
+  carried = tally(findings, :carried)
   lasting = tally(findings, :lasting)
   Totals {
     announced,
-    valid,
+    valid: tally(findings, :valid),
     conflicting: tally(findings, :conflicting),
     uncovered: tally(findings, :uncovered),
-    without_valid_route: announced.addresses.without(valid.addresses),
-    losing_valid_route: valid.addresses.without(lasting.addresses),
+    without_valid_route: announced.addresses.without(carried.addresses),
+    losing_valid_route: carried.addresses.without(lasting.addresses),
   }
 }
 

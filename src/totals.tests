@@ -1,6 +1,7 @@
 import ./audit { audit }
+import ./blocks { address_spaces }
 import ./forecast { Period }
-import ./model { World, last_day }
+import ./model { Route, Span, World, last_day }
 import ./routes { Announcement, Authorization, Status }
 import ./samples { announced, authorized, block, day }
 
@@ -21,8 +22,12 @@ test "all of the addresses that there are can be counted" {
     == "4294967296 and 340282366920938463463374607431768211456"
 }
 
-fn totals_of(routes: [Announcement], registry: [Authorization]) -> Totals {
-  totals(audit(routes, registry, Period { now: day(0), until: day(last_day) }))
+fn totals_of(
+  routes: [Announcement],
+  registry: [Authorization],
+  blocks: [Block] = address_spaces(),
+) -> Totals {
+  totals(audit(routes, registry, Period { now: day(0), until: day(last_day) }, blocks))
 }
 
 fn ipv4(count: Int) -> Addresses { Addresses { v4: Nat.from_u64(u64(count)), v6: Nat.zero() } }
@@ -36,33 +41,54 @@ test "addresses that pass from one valid route to another aren't lost" {
   expect totals_of(routes, registry).losing_valid_route == ipv4(256)
 }
 
-// Asks about each of the model's addresses in turn.
-fn addresses_with(world: World, number: Int, is_wanted: fn(Status) -> Bool) -> List<Int> {
-  List.filled_by(8, i => i).filter(address => world.routes.any(route => {
-    route.span.addresses().has(address) and is_wanted(world.status(route, number))
-  }))
+test "a valid route outside the blocks carries their addresses, until it expires" {
+  routes = [announced("10.0.0.0/8", 1), announced("10.1.2.0/24", 2)]
+  (expires, lost) = each((2, 256), (100, 0))
+  sums =
+    totals_of(routes, [authorized("10.0.0.0/8", 8, 1, expires: expires)], [block("10.1.0.0/16")])
+  expect sums.announced.addresses == ipv4(256) and sums.valid.addresses == ipv4(0)
+  expect sums.without_valid_route == ipv4(0) and sums.losing_valid_route == ipv4(lost)
 }
 
-fn model_tally(world: World, is_wanted: fn(Status) -> Bool) -> Tally {
-  Tally {
-    routes: world.routes.count(route => is_wanted(world.status(route, 0))),
-    addresses: ipv4(addresses_with(world, 0, is_wanted).size),
+// Asks about each of the model's addresses in turn.
+fn addresses_of(routes: [Route]) -> List<Int> {
+  List
+    .filled_by(8, i => i)
+    .filter(address => routes.any(route => route.span.addresses().has(address)))
+}
+
+fn model_tally(world: World, reported: [Route], is_wanted: fn(Status) -> Bool) -> Tally {
+  routes = reported.filter(route => is_wanted(world.status(route, 0)))
+  Tally { routes: routes.size, addresses: ipv4(addresses_of(routes).size) }
+}
+
+fn model_totals(world: World, reported: [Route]) -> Totals {
+  valid_on = List.filled_by(last_day + 1, number => {
+    addresses_of(world.routes.filter(route => world.status(route, number) is :valid))
+  })
+
+  all = addresses_of(reported)
+  Totals {
+    announced: model_tally(world, reported, _ => true),
+    valid: model_tally(world, reported, status => status is :valid),
+    conflicting: model_tally(world, reported, status => status is :too_specific | :wrong_origin),
+    uncovered: model_tally(world, reported, status => status is :uncovered),
+    without_valid_route: ipv4(all.count(address => not valid_on[0].has(address))),
+    losing_valid_route: ipv4(
+      all.count(address => valid_on[0].has(address) and valid_on.any(on => not on.has(address)))
+    ),
   }
 }
 
 test "the totals match the model" (world: World) {
-  valid_on =
-    List.filled_by(last_day + 1, number => addresses_with(world, number, it => it is :valid))
-  all = addresses_with(world, 0, _ => true)
   expect totals_of(world.routes.map(route => route.real()), world.permits.map(each => each.real()))
-    == Totals {
-      announced: model_tally(world, _ => true),
-      valid: model_tally(world, status => status is :valid),
-      conflicting: model_tally(world, status => status is :too_specific | :wrong_origin),
-      uncovered: model_tally(world, status => status is :uncovered),
-      without_valid_route: ipv4(all.count(address => not valid_on[0].has(address))),
-      losing_valid_route: ipv4(
-        valid_on[0].count(address => valid_on.any(on => not on.has(address)))
-      ),
-    }
+    == model_totals(world, world.routes)
+}
+
+test "so do the totals of the routes inside some blocks" (world: World, first: Span, second: Span) {
+  expect totals_of(
+    world.routes.map(route => route.real()),
+    world.permits.map(each => each.real()),
+    [first.real(), second.real()],
+  ) == model_totals(world, world.inside([first, second]))
 }

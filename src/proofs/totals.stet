@@ -118,39 +118,17 @@ proof fn taking_a_part_away(part: Group, whole: Group, findings: [Finding], fami
   claim left >= 0, left == count_in(whole, findings, family) - count_in(part, findings, family)
 }
 
-proof fn lasting_is_valid_now(findings: [Finding], family: Family, address: Int) {
-  require has_its_fallbacks(findings), Group.lasting.holds(findings, family, address)
-
-  claim Group.valid.holds(findings, family, address)
-
-  if findings.first_where(each => Group.lasting.has(each) and each.route.block.has(family, address))
-        is some(finding)
-      and finding.now.fallback is some(other) {
-    all_or_none(other.block, finding.route.block, family, address)
-  }
-}
-
 proof fn subtracting_is_right(findings: [Finding], family: Family) {
-  require has_its_fallbacks(findings)
-
   announced = count_in(:announced, findings, family)
-  valid = count_in(:valid, findings, family)
+  carried = count_in(:carried, findings, family)
   lasting = count_in(:lasting, findings, family)
-  claim lasting <= valid <= announced
-  claim announced - valid == count_outside(:valid, :announced, findings, family)
-  claim valid - lasting == count_outside(:lasting, :valid, findings, family)
+  claim lasting <= carried <= announced
+  claim announced - carried == count_outside(:carried, :announced, findings, family)
+  claim carried - lasting == count_outside(:lasting, :carried, findings, family)
 
-  prove every address in all_addresses(family) {
-    if Group.lasting.holds(findings, family, address) {
-      Group.valid.holds(findings, family, address)
-    }
-  } by {
-    lasting_is_valid_now(findings, family, address)
-  }
+  // Every carried route is an announced one.
+  taking_a_part_away(:carried, :announced, findings, family)
 
-  // Every valid address is an announced one.
-  taking_a_part_away(:valid, :announced, findings, family)
-
-  // The `prove` above makes the lasting addresses a part of the valid ones.
-  taking_a_part_away(:lasting, :valid, findings, family)
+  // Every lasting route is a carried one.
+  taking_a_part_away(:lasting, :carried, findings, family)
 }
