@@ -1,4 +1,5 @@
-// routewatch --collector URL --registry URL [--days N] [--timeout TIME] [--members FILE]
+// routewatch --collector URL --registry URL [--days N] [--timeout TIME]
+//            [--members FILE | --only BLOCK...]
 //
 // Compares the routes that a collector sees announced with a registry's authorizations.
 import cli
@@ -7,6 +8,7 @@ import settings
 import web
 import ./advice { advise }
 import ./audit { audit }
+import ./blocks { Block, address_spaces, any_contains }
 import ./forecast { Period }
 import ./member_report { member_report }
 import ./members { Member, parse_members }
@@ -19,17 +21,21 @@ claim never uses web.Http except [web.Client.request]
 
 // Reports which announced routes are valid, conflicting or uncovered, and which will lose their
 // backing as authorizations expire. Exits with 1 if any route needs attention, or with --members,
-// if any member isn't ok.
+// if any member isn't ok. With --only, it also exits with 1 if no route is inside the blocks.
 data Options {
   collector: cli.Setting,  // the server that lists the announcements
   registry: cli.Setting,   // the server that lists the authorizations
   days: Days = 30,         // how many days to look ahead
   timeout: Timeout = 60s,  // how long one call to a server may take
   members: cli.File?,      // report by member, from lines such as "AS64501 North University"
+  only: List<Block>,       // report just the routes inside this block, or any of several
 }
 
 Options is cli.Cli {
-  collector as "--collector URL", registry as "--registry URL", members as "--members FILE"
+  collector as "--collector URL",
+  registry as "--registry URL",
+  members as "--members FILE",
+  only as "--only BLOCK"
 }
 
 type Days = Int where it >= 0, "can't be negative"
@@ -48,19 +54,27 @@ fn read_members(file: cli.File) -> List<Member> {
   parse_members(io.read_text(file.path())) catch e { fail Failure.bad_option("--members: {e}") }
 }
 
+// So that nobody takes the report for the whole one, its heading names any blocks that were given.
+fn with_blocks(heading: Str, only: [Block]) -> Text {
+  if only.is_empty() { return heading }
+
+  "{heading}\nOnly {Set.of(only).map(block => "{block}").join(", ")}"
+}
+
 fn print_report(heading: Str, body: Str) {
   io.write_stdout("{heading}\n\n{body}") catch e {
     fail Failure.output_lost("the report is incomplete: {e}")
   }
 }
 
-// Prints the report, and returns whether anything in it needs attention.
+// Prints the report, and returns whether anything in it needs attention, or it has no routes.
 fn run(options: Options) -> Bool {
   // The collector has been read to its end before the registry is asked anything.
   claim before Source.authorizations(_) { Source.announcements returned _ }
 
-  // What's judged is the whole of both listings, by the clock as it was once they'd been read.
-  claim before audit(routes, authorizations, period) {
+  // Routes are judged by the whole of both listings, and by the clock as it was once they'd been
+  // read.
+  claim before audit(routes, authorizations, period, _) {
     last Source.announcements(_) returned announced
       and routes == announced.entries
       and last Source.authorizations(_) returned authorized
@@ -69,9 +83,16 @@ fn run(options: Options) -> Bool {
   }
 
   // An empty listing would look like an all-clear.
-  claim before audit(routes, authorizations, _) { routes.size > 0 and authorizations.size > 0 }
+  claim before audit(routes, authorizations, _, _) { routes.size > 0 and authorizations.size > 0 }
 
-  claim before audit(_, _, period) { period.until == period.now + 24h * options.days }
+  claim before audit(_, _, period, _) { period.until == period.now + 24h * options.days }
+
+  // A route is left out only if --only is given, and it's inside none of those blocks.
+  claim before audit(_, _, _, chosen) {
+    every block: Block {
+      any_contains(chosen, block) == (options.only.is_empty() or any_contains(options.only, block))
+    }
+  }
 
   // Members are advised from the same listings and period.
   claim before advise(_, routes, authorizations, period) {
@@ -88,13 +109,16 @@ fn run(options: Options) -> Bool {
   // A bad members file costs the servers nothing.
   claim before Source.announcements(_) { options.members is none or read_members returned _ }
 
+  // Nor does --only with --members.
+  claim before Source.announcements(_) { options.members is none or options.only.is_empty() }
+
   // Nothing is printed until then, and the answer is that of the findings that were reported.
   claim before io.write_stdout(_) {
     if options.members is none { audit returned _ } else { advise returned _ }
   }
 
   claim before report(reported, _) {
-    last audit(_, _, _) returned findings and reported == findings
+    last audit(_, _, _, _) returned findings and reported == findings
   }
 
   claim before member_report(reported, _) {
@@ -107,14 +131,20 @@ fn run(options: Options) -> Bool {
   }
 
   claim if succeeds and options.members is none {
-    last audit(_, _, _) returned findings
-      and result == any finding in findings { finding.needs_attention() }
+    last audit(_, _, _, _) returned findings
+      and result
+        == ((not options.only.is_empty() and findings.is_empty())
+          or any finding in findings { finding.needs_attention() })
   }
 
   collector = source_at("collector", options.collector, options.timeout)
   registry = source_at("registry", options.registry, options.timeout)
   if options.collector.text().trim_end_chars("/") == options.registry.text().trim_end_chars("/") {
     fail Failure.bad_option("--collector and --registry are the same URL")
+  }
+
+  if options.members is not none and not options.only.is_empty() {
+    fail Failure.bad_option("--only can't be used with --members")
   }
 
   members = if options.members is some(file) { read_members(file) } else { none }
@@ -135,9 +165,12 @@ fn run(options: Options) -> Bool {
     return everyone.any(each => not each.is_ok())
   }
 
-  findings = audit(announced.entries, authorized.entries, period)
-  print_report(heading, report(findings, options.days))
-  findings.any(finding => finding.needs_attention())
+  blocks: [Block] = if options.only.is_empty() { address_spaces() } else { options.only }
+  findings = audit(announced.entries, authorized.entries, period, blocks)
+  print_report(with_blocks(heading, options.only), report(findings, options.days))
+
+  // With nothing inside, the blocks were mistyped or their routes have gone.
+  findings.is_empty() or findings.any(finding => finding.needs_attention())
 }
 
 fn main() -> u8 {
