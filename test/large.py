@@ -1,8 +1,9 @@
 #!/usr/bin/env python3
 # Runs the built command, $PROGRAM, on a million routes, which is about the size of the Internet's
-# table, and on blocks that are crowded with authorizations.
+# table, with and without --only, and on blocks that are crowded with authorizations.
 import os
 import pathlib
+import resource
 import subprocess
 import sys
 
@@ -11,13 +12,18 @@ sys.path.insert(0, str(pathlib.Path(__file__).resolve().parent.parent / "demo"))
 from servers import Listing, announcement, authorization, serve
 
 
-def totals(collector, registry, timeout=240):
+def totals(collector, registry, only=(), timeout=240):
     with serve(collector, registry) as options:
-        command = [os.environ["PROGRAM"], *options]
+        command = [os.environ["PROGRAM"], *options, *(f"--only={block}" for block in only)]
         result = subprocess.run(command, capture_output=True, text=True, timeout=timeout)
     assert (result.returncode, result.stderr) == (1, ""), result.stderr
     rows = result.stdout.replace(",", "").splitlines()[-6:]
     return [[int(word) for word in row.split("  ", 1)[1].split()] for row in rows]
+
+
+def processor_time():
+    usage = resource.getrusage(resource.RUSAGE_CHILDREN)
+    return usage.ru_utime + usage.ru_stime
 
 
 # Each site announces an IPv4 /23, both of its /24s, and an IPv6 /48. The /23 and the first /24 are
@@ -35,14 +41,27 @@ for site in range(sites):
 # The last 20,000 authorizations come by the feed.
 feed = [{"serial": serial, "removed": [], "added": [each]}
         for serial, each in enumerate(authorizations[-20_000:], 1)]
-assert totals(Listing([(0, routes)]), Listing([(0, authorizations[:-20_000])], feed)) == [
-    [4 * sites, 512 * sites, sites << 80],
-    [2 * sites, 512 * sites, 0],
-    [sites, 256 * sites, 0],
-    [sites, 0, sites << 80],
-    [0, sites << 80],
-    [256 * sites // 10, 0],
-]
+listings = Listing([(0, routes)]), Listing([(0, authorizations[:-20_000])], feed)
+
+
+# Checks the totals of the first `count` sites, and returns the processor time that they took.
+def check_sites(count, only=()):
+    before = processor_time()
+    assert totals(*listings, only) == [
+        [4 * count, 512 * count, count << 80],
+        [2 * count, 512 * count, 0],
+        [count, 256 * count, 0],
+        [count, 0, count << 80],
+        [0, count << 80],
+        [256 * count // 10, 0],
+    ]
+    return processor_time() - before
+
+
+# --only is no slower, even if it names each of 20,000 routes.
+full_seconds = check_sites(sites)
+only_seconds = check_sites(5_000, [route["block"] for route in routes[:20_000]])
+assert only_seconds <= full_seconds, (only_seconds, full_seconds)
 
 # 500 other networks are authorized for the block, and each expires at a different time.
 routes = [announcement(f"10.1.{third}.0/24", 1) for third in range(256)]
