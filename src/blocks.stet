@@ -129,7 +129,9 @@ pub type Region { separate: List<Block> }
   claim are_in_order(@separate)
 
 pub fn Region.new(blocks: [Block]) -> Region {
-  claim every inner: Block { result.contains(inner) == any_contains(blocks, inner) }
+  claim every inner: Block { result.contains(inner) == any_contains(blocks, inner) } by {
+    holders_nest(inner)
+  }
 
   Region { separate: outermost(blocks) }
 }
@@ -139,6 +141,7 @@ pub fn Region.contains(self, inner: Block) -> Bool {
 
   // They don't overlap, so only the last that doesn't sort after it can hold it.
   after = @separate.partition_point(block => sort_key(block) <= sort_key(inner))
+  proof only_the_last_can_hold(@separate, after, inner)
   after > 0 and @separate[after - 1].contains(inner)
 }
 

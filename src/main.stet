@@ -174,6 +174,9 @@ fn run(options: Options) -> Bool {
 }
 
 fn main() -> u8 {
+  // A report exits with 0 exactly when it has routes and nothing in it needs attention.
+  claim if run called { (result == 0) == run returned false }
+
   options = cli.read<Options>("routewatch") catch e { return cli.report(e) }
   needs_attention = run(options) catch failure {
     return match failure {

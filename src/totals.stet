@@ -2,9 +2,10 @@
 part proofs/totals, proofs/groups
 
 import big { Nat }
-import ./audit { Finding, audit, has_a_finding, is_right }
+import ./audit { Finding, audit, has_a_finding, inside, is_right }
 import ./blocks {
-  Block, Family, address_bits, all_or_none, fits_its_family, outermost, sharing_is_overlapping,
+  Block, Family, address_bits, all_or_none, any_contains, fits_its_family, holders_nest, outermost,
+  sharing_is_overlapping,
 }
 import ./forecast { Period }
 import ./routes { Announcement, Authorization, Status, status }
@@ -169,29 +170,47 @@ pub fn totals(findings: [Finding]) -> Totals {
 
 // ## What the totals mean, by the listings alone
 
-pub data Listings { announced: List<Announcement>, authorizations: List<Authorization> }
-
-spec fn Listings.announces(self, family: Family, address: Int) -> Bool {
-  any route in @announced { route.block.has(family, address) }
+// Both listings, and the blocks that a report is about. For a full one, those hold every address.
+pub data Listings {
+  announced: List<Announcement>,
+  authorizations: List<Authorization>,
+  blocks: List<Block>,
 }
 
-// Whether the address is in a route that has this status at this moment.
+// Whether the address is in a route that's inside the blocks.
+spec fn Listings.announces(self, family: Family, address: Int) -> Bool {
+  any route in @announced {
+    any_contains(@blocks, route.block) and route.block.has(family, address)
+  }
+}
+
+// Whether it's in such a route that has this status at this moment.
 spec fn Listings.gives(self, wanted: Status, at: Moment, family: Family, address: Int) -> Bool {
   any route in @announced {
-    route.block.has(family, address) and status(route, @authorizations, at) == wanted
+    any_contains(@blocks, route.block)
+      and route.block.has(family, address)
+      and status(route, @authorizations, at) == wanted
+  }
+}
+
+// Whether it's in any route that's valid at this moment, inside the blocks or not.
+spec fn Listings.carries(self, at: Moment, family: Family, address: Int) -> Bool {
+  any route in @announced {
+    route.block.has(family, address) and status(route, @authorizations, at) is :valid
   }
 }
 
 spec fn Listings.loses(self, period: Period, family: Family, address: Int) -> Bool {
-  @gives(:valid, period.now, family, address)
-    and any at: Moment { period.has(at) and not @gives(:valid, at, family, address) }
+  @announces(family, address)
+    and @carries(period.now, family, address)
+    and any at: Moment { period.has(at) and not @carries(at, family, address) }
 }
 
 // Each total is what you'd get by asking about every address in turn.
 pub proof fn totals_are_right(listings: Listings, period: Period, family: Family) {
-  require audit(listings.announced, listings.authorizations, period) returns _
+  require audit(listings.announced, listings.authorizations, period, listings.blocks) returns _
 
-  findings = audit(listings.announced, listings.authorizations, period)
+  findings = audit(listings.announced, listings.authorizations, period, listings.blocks)
   sums = totals(findings)
   all = all_addresses(family)
   now = period.now
@@ -207,7 +226,7 @@ pub proof fn totals_are_right(listings: Listings, period: Period, family: Family
   claim sums.uncovered.addresses.of(family)
     == all.count(address => listings.gives(:uncovered, now, family, address))
   claim sums.without_valid_route.of(family) == all.count(address => {
-    listings.announces(family, address) and not listings.gives(:valid, now, family, address)
+    listings.announces(family, address) and not listings.carries(now, family, address)
   })
 
   claim sums.losing_valid_route.of(family)

@@ -282,3 +282,23 @@ pub proof fn sharing_is_overlapping(first: Block, second: Block, family: Family,
     }
   }
 }
+
+// `after` is where `inner` would go among the blocks.
+proof fn only_the_last_can_hold(separate: [Block], after: Int, inner: Block) {
+  require are_in_order(separate), 0 <= after <= separate.size
+  require after == 0 or sort_key(separate[after - 1]) <= sort_key(inner)
+  require after == separate.size or sort_key(inner) < sort_key(separate[after])
+
+  claim every i in 0..separate.size {
+    if separate[i].contains(inner) { i == after - 1 }
+  } by {
+    sorts_before_its_parts(separate[i], inner)
+    overlapping_is_nesting(separate[i], inner)
+    if i < after - 1 {
+      inside_or_after(separate[after - 1], inner)
+      before_is_transitive(separate[i], separate[after - 1], inner)
+      overlapping_is_nesting(separate[i], separate[after - 1])
+      holders_nest(inner)
+    }
+  }
+}

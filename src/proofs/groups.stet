@@ -3,7 +3,10 @@ part of totals
 
 spec fn is_audit(findings: [Finding], listings: Listings, period: Period) -> Bool {
   opaque
-  is_permutation(findings.map(finding => finding.route), listings.announced)
+  is_permutation(
+    findings.map(finding => finding.route),
+    inside(listings.announced, listings.blocks),
+  )
     and every finding in findings {
       is_right(finding, listings.announced, listings.authorizations, period)
     }
@@ -13,13 +16,17 @@ proof fn findings_are_the_routes(findings: [Finding], listings: Listings, period
   require is_audit(findings, listings, period)
 
   claim every route in listings.announced {
-    any finding in findings { finding.route == route }
+    if any_contains(listings.blocks, route.block) {
+      any finding in findings { finding.route == route }
+    }
   } by {
-    has_a_finding(route, findings, listings.announced)
+    has_a_finding(route, findings, inside(listings.announced, listings.blocks))
   }
 
-  claim every finding in findings { listings.announced.has(finding.route) } by {
-    has_a_finding(finding.route, findings, listings.announced)
+  claim every finding in findings {
+    listings.announced.has(finding.route) and any_contains(listings.blocks, finding.route.block)
+  } by {
+    has_a_finding(finding.route, findings, inside(listings.announced, listings.blocks))
   }
 
   claim every finding in findings {
@@ -70,10 +77,48 @@ proof fn a_valid_route_has_its_addresses(
   require listings.announced.has(route), route.block.has(family, address)
   require standing(route, listings.announced, listings.authorizations, at).has_valid_route()
 
-  claim listings.gives(:valid, at, family, address)
+  claim listings.carries(at, family, address)
 
   if standing(route, listings.announced, listings.authorizations, at).fallback is some(other) {
     all_or_none(other.block, route.block, family, address)
+  }
+}
+
+spec fn is_narrowest(
+  route: Announcement,
+  listings: Listings,
+  family: Family,
+  address: Int,
+) -> Bool {
+  route.block.has(family, address) and every other in listings.announced {
+    if other.block.has(family, address) {
+      other.block.prefix_length() <= route.block.prefix_length()
+    }
+  }
+}
+
+// A route that's narrower than one inside the blocks is inside them too.
+proof fn the_narrowest_has_a_finding(
+  findings: [Finding],
+  listings: Listings,
+  period: Period,
+  family: Family,
+  address: Int,
+) {
+  require is_audit(findings, listings, period), Group.announced.holds(findings, family, address)
+
+  claim any finding in findings { is_narrowest(finding.route, listings, family, address) }
+
+  findings_are_the_routes(findings, listings, period)
+  holders = listings.announced.filter(route => route.block.has(family, address))
+  if findings.first_where(each => each.route.block.has(family, address)) is some(finding) {
+    prove holders.has(finding.route)
+    if holders.max_by(route => route.block.prefix_length()) is some(narrowest) {
+      prove listings.announced.has(narrowest) and is_narrowest(narrowest, listings, family, address)
+      all_or_none(finding.route.block, narrowest.block, family, address)
+      holders_nest(narrowest.block)
+      prove any_contains(listings.blocks, narrowest.block)
+    }
   }
 }
 
@@ -85,14 +130,8 @@ proof fn the_narrowest_sees_them_all(
   family: Family,
   address: Int,
 ) {
-  require route.block.has(family, address)
-  require every other in listings.announced {
-    if other.block.has(family, address) {
-      other.block.prefix_length() <= route.block.prefix_length()
-    }
-  }
-
-  require listings.gives(:valid, at, family, address)
+  require is_narrowest(route, listings, family, address)
+  require listings.carries(at, family, address)
 
   claim standing(route, listings.announced, listings.authorizations, at).has_valid_route()
 
@@ -101,6 +140,35 @@ proof fn the_narrowest_sees_them_all(
       and status(other, listings.authorizations, at) is :valid
   ) is some(other) {
     all_or_none(other.block, route.block, family, address)
+  }
+}
+
+proof fn carried_by_the_listings(
+  findings: [Finding],
+  listings: Listings,
+  period: Period,
+  family: Family,
+  address: Int,
+) {
+  require is_audit(findings, listings, period)
+
+  claim Group.carried.holds(findings, family, address)
+    == (Group.announced.holds(findings, family, address)
+      and listings.carries(period.now, family, address))
+
+  findings_are_the_routes(findings, listings, period)
+  if findings.first_where(each => Group.carried.has(each) and each.route.block.has(family, address))
+      is some(finding) {
+    prove is_right(finding, listings.announced, listings.authorizations, period)
+    a_valid_route_has_its_addresses(finding.route, listings, period.now, family, address)
+  } else if Group.announced.holds(findings, family, address)
+      and listings.carries(period.now, family, address) {
+    the_narrowest_has_a_finding(findings, listings, period, family, address)
+    if findings.first_where(each => is_narrowest(each.route, listings, family, address))
+        is some(narrowest) {
+      prove is_right(narrowest, listings.announced, listings.authorizations, period)
+      the_narrowest_sees_them_all(narrowest.route, listings, period.now, family, address)
+    }
   }
 }
 
@@ -119,7 +187,7 @@ proof fn lasting_is_never_lost(
   if findings.first_where(each => Group.lasting.has(each) and each.route.block.has(family, address))
       is some(finding) {
     prove every at: Moment {
-      if period.has(at) { listings.gives(:valid, at, family, address) }
+      if period.has(at) { listings.carries(at, family, address) }
     } by {
       lasts_until(finding, listings, period, at)
       a_valid_route_has_its_addresses(finding.route, listings, at, family, address)
@@ -134,24 +202,20 @@ proof fn never_lost_is_lasting(
   family: Family,
   address: Int,
 ) {
-  require is_audit(findings, listings, period), Group.valid.holds(findings, family, address)
+  require is_audit(findings, listings, period), Group.carried.holds(findings, family, address)
   require not listings.loses(period, family, address)
 
   claim Group.lasting.holds(findings, family, address)
 
   findings_are_the_routes(findings, listings, period)
   groups_by_status(findings, listings, period, family, address)
-  holders = findings.filter(each => each.route.block.has(family, address))
-  if holders.max_by(each => each.route.block.prefix_length()) is some(narrowest) {
+  carried_by_the_listings(findings, listings, period, family, address)
+  the_narrowest_has_a_finding(findings, listings, period, family, address)
+  if findings.first_where(each => is_narrowest(each.route, listings, family, address))
+      is some(narrowest) {
     route = narrowest.route
     prove findings.has(narrowest) and route.block.has(family, address)
     prove is_right(narrowest, listings.announced, listings.authorizations, period)
-    prove every other in listings.announced {
-      if other.block.has(family, address) {
-        other.block.prefix_length() <= route.block.prefix_length()
-      }
-    }
-
     the_narrowest_sees_them_all(route, listings, period.now, family, address)
     prove every change in narrowest.changes { change.after.has_valid_route() } by {
       the_narrowest_sees_them_all(route, listings, change.at, family, address)
@@ -180,11 +244,11 @@ proof fn counts_by_the_listings(
 
   claim count_in(:uncovered, findings, family)
     == all.count(address => listings.gives(:uncovered, now, family, address))
-  claim count_outside(:valid, :announced, findings, family) == all.count(address => {
-    listings.announces(family, address) and not listings.gives(:valid, now, family, address)
+  claim count_outside(:carried, :announced, findings, family) == all.count(address => {
+    listings.announces(family, address) and not listings.carries(now, family, address)
   })
 
-  claim count_outside(:lasting, :valid, findings, family)
+  claim count_outside(:lasting, :carried, findings, family)
     == all.count(address => listings.loses(period, family, address))
 
   prove every address in all {
@@ -196,18 +260,21 @@ proof fn counts_by_the_listings(
       and Group.conflicting.holds(findings, family, address)
         == (listings.gives(:too_specific, period.now, family, address)
           or listings.gives(:wrong_origin, period.now, family, address))
+      and Group.carried.holds(findings, family, address)
+        == (listings.announces(family, address) and listings.carries(period.now, family, address))
   } by {
     groups_by_status(findings, listings, period, family, address)
+    carried_by_the_listings(findings, listings, period, family, address)
   }
 
   prove every address in all {
     listings.loses(period, family, address)
-      == (Group.valid.holds(findings, family, address)
+      == (Group.carried.holds(findings, family, address)
         and not Group.lasting.holds(findings, family, address))
   } by {
     if Group.lasting.holds(findings, family, address) {
       lasting_is_never_lost(findings, listings, period, family, address)
-    } else if Group.valid.holds(findings, family, address)
+    } else if Group.carried.holds(findings, family, address)
         and not listings.loses(period, family, address) {
       never_lost_is_lasting(findings, listings, period, family, address)
     }
