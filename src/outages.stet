@@ -118,14 +118,7 @@ fn remaining(outages: [Outage], carried: Times) -> List<Outage> {
   }
 
   var left = List<Outage>()
-  for done, outage in outages {
-    invariant every trouble: Trouble {
-      every at: Moment {
-        is_listed(left, trouble, at)
-          == (is_listed(outages[..done], trouble, at) and not carried.has(at))
-      }
-    }
-
+  for outage in outages {
     add_outages(edit left, outage.trouble, carried.gaps(outage.span))
   }
 

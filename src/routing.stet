@@ -109,6 +109,7 @@ fn Builder.branch(self, block: Block, within: [Announcement], broader: [Authoriz
   here = within.partition_point(route => route.block == block)
   proof own_block_sorts_first(block, within, here)
   var parts = if block.halves() is some(halves) {
+    // What covers this block is just what's broader than either half.
     proof holders_of_halves(block, halves[0], halves[1])
     @branches(halves, within[here..], covering)
   } else {
@@ -118,7 +119,6 @@ fn Builder.branch(self, block: Block, within: [Announcement], broader: [Authoriz
   // A block where nothing is announced and nothing forks would only take up room.
   if here == 0 and parts.size == 1 { return parts.pop() }
 
-  prove are_covering(covering, @network.authorizations, block)
   routes = @all_accepted(within[..here], block, covering)
   prove every each in routes {
     within[..here].has(each.route) and @network.has_right_times(each)
@@ -171,6 +171,8 @@ fn Builder.branches(
     not first.block.contains(second.block) and not second.block.contains(first.block)
   } by {
     if low is some(first) { holders_nest(first.block) }
+
+    // The upper half is like the lower.
     if high is some(second) { holders_nest(second.block) }
   }
 

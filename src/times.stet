@@ -40,10 +40,6 @@ pub fn Times.of(take spans: List<Span>) -> Times {
       times.has(at) == any earlier in spans[..done] { earlier.has(at) }
     }
 
-    invariant every kept in times.spans {
-      every later in spans[done..] { kept.starts <= later.starts }
-    }
-
     times.add(span)
   }
 

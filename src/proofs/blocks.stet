@@ -130,8 +130,6 @@ pub proof fn holders_nest(inner: Block) {
         first == second
       }
     }
-  } by {
-    one_holder_of_each_length(first, second, inner)
   }
 }
 
@@ -140,15 +138,13 @@ pub proof fn holders_of_halves(whole: Block, low: Block, high: Block) {
 
   claim every outer: Block { outer.encloses(low) == outer.contains(whole) } by { holders_nest(low) }
   claim every outer: Block { outer.encloses(high) == outer.contains(whole) } by {
+    // The upper half is like the lower.
     holders_nest(high)
   }
 }
 
 pub proof fn sorts_before_its_parts(outer: Block, inner: Block) {
   claim if outer.encloses(inner) { sort_key(outer) < sort_key(inner) }
-
-  contains_by_numbers(outer, inner)
-  holders_nest(inner)
 }
 
 proof fn contains_by_numbers(outer: Block, inner: Block) {
@@ -199,9 +195,6 @@ proof fn halves_by_numbers(whole: Block, middle: Addr, low: Block, high: Block) 
   power_is_shift(low.family().bits() - low.prefix_length())
   prove low.net.first == whole.net.first
   starts_at_a_multiple(low)
-  in_range_is_rounding(whole.start() + low.size(), low.size(), whole.start() + low.size())
-  prove number_of(middle) == low.start() + low.size()
-  prove high.size() == low.size()
   aligned_is_kept(high, middle)
 }
 
@@ -225,9 +218,6 @@ proof fn these_are_halves(whole: Block, middle: Addr, low: Block, high: Block) {
     every second: Block {
       if low.contains(first) and high.contains(second) { sort_key(first) < sort_key(second) }
     }
-  } by {
-    contains_by_numbers(low, first)
-    contains_by_numbers(high, second)
   }
 }
 

@@ -208,16 +208,15 @@ proof fn never_lost_is_lasting(
   claim Group.lasting.holds(findings, family, address)
 
   findings_are_the_routes(findings, listings, period)
-  groups_by_status(findings, listings, period, family, address)
   carried_by_the_listings(findings, listings, period, family, address)
   the_narrowest_has_a_finding(findings, listings, period, family, address)
   if findings.first_where(each => is_narrowest(each.route, listings, family, address))
       is some(narrowest) {
     route = narrowest.route
-    prove findings.has(narrowest) and route.block.has(family, address)
     prove is_right(narrowest, listings.announced, listings.authorizations, period)
     the_narrowest_sees_them_all(route, listings, period.now, family, address)
     prove every change in narrowest.changes { change.after.has_valid_route() } by {
+      // Some valid route has the address at each change too, since it's never lost.
       the_narrowest_sees_them_all(route, listings, change.at, family, address)
     }
   }

@@ -146,10 +146,6 @@ proof fn narrowest_own_decides(search: Search, block: Block, case: Case) {
     }
 
     prove every own in network.announced {
-      if search.networks.has(own.origin) { search.announces(own.block) }
-    }
-
-    prove every own in network.announced {
       if search.networks.has(own.origin) and own.block.contains(case.address) {
         own.block.prefix_length() <= block.prefix_length()
       }
@@ -291,11 +287,14 @@ proof fn going_into_halves(
       == (search.expects(low, outages, case) or search.expects(high, outages, case))
   } by {
     same_in_half(search, block, low, outages, case)
+
+    // The upper half is like the lower.
     same_in_half(search, block, high, outages, case)
-    prove case.address != block
   }
 
   branches_of_half(network, parts, block, low)
+
+  // Its branches are too.
   branches_of_half(network, parts, block, high)
 }
 
@@ -332,6 +331,7 @@ proof fn branches_of_half(network: Network, parts: [Branch], block: Block, half:
   prove every route in network.announced {
     if half.contains(route.block) { block.encloses(route.block) }
   } by {
+    // What's within a half is within the block, and isn't the whole of it.
     between_is_in_half(block, half, route.block)
   }
 }
