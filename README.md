@@ -22,8 +22,8 @@ one call may take (60s).
 
 | Exit code | Meaning |
 |-|-|
-| 0 | No route needs attention. Some may be uncovered. With `--members`, every member is `ok`. |
-| 1 | A route is conflicting, or will become so or stop being valid in the period. With `--members`, some member isn't `ok`. |
+| 0 | No route needs attention. Some may be uncovered. With `--members`, every member is `ok`. With `--only`, some route is inside, and none of those needs attention. |
+| 1 | A route is conflicting, or will become so or stop being valid in the period. With `--members`, some member isn't `ok`. With `--only`, that route is inside, or no route is. |
 | 2 | The command line or the members file is wrong, or the same URL is given twice, apart from slashes at the end. |
 | 3 | A listing couldn't be read or caught up, or was empty once it had caught up, so there's no report. |
 | 4 | The report couldn't be written. |
@@ -31,6 +31,42 @@ one call may take (60s).
 A million routes and 700,000 authorizations took about 7 s and 550 MB. The slowest case is a block
 that many networks announce, since each is a possible fallback for the others. With 800 of them, all
 expiring in the period, the report had 320,000 lines and took 2 s.
+
+## A report on just a few blocks
+`--only BLOCK`, which may be given several times, keeps the announcements that are *inside*: those for
+one of the blocks, or for a subdivision of one. The lists, the changes, the totals and the exit code
+are about them and their addresses. The demo prints this for `--only 10.1.2.0/24`:
+
+    As of 2027-01-08T17:04:20Z (collector serial 8, registry serial 41)
+    Only 10.1.2.0/24
+
+    Conflicting: none
+
+    Uncovered: none
+
+    Valid:
+      10.1.2.0/24  AS64501  valid
+
+    Changes within 30 days:
+      2027-01-18T17:04:20Z  10.1.2.0/24  AS64501  valid -> conflicting (wrong origin)  carried by 10.1.0.0/16 AS64500, another network
+
+    Totals                                   Routes  IPv4 addresses  IPv6 addresses
+    Announced                                     1             256               0
+    Valid                                         1             256               0
+    Conflicting                                   0               0               0
+    Uncovered                                     0               0               0
+    With no valid route now                                       0               0
+    Losing every valid route within 30 days                       0               0
+
+- A broader route isn't listed, but it can still carry the traffic. Here 10.1.0.0/16 does, so no
+  address loses every valid route.
+- If no announcement is inside, the report is empty and the exit code is 1. Either the blocks were
+  mistyped or their routes have gone.
+- A block is IPv4 or IPv6, written as the servers write one. A bare address, bits set after the prefix,
+  or `--only` together with `--members` exits with 2 before any call.
+
+Both listings are still read in full. On a million routes, a report on 20,000 of them took a quarter as
+long as the full one. Blocks that hold every route take as long as the full report.
 
 ## A report for each member
 `--members FILE` replaces the list of routes with what each member has to do, and which addresses it
@@ -110,8 +146,9 @@ Judging a route:
   exactly when one of those that do hold it names its network, other than AS 0.
 - A fallback is announced, holds the whole block and is valid at that moment. If there's any such
   route, the most specific is chosen.
-- Every announcement gets one finding, which agrees with the whole of both listings. Each change in
-  it really happens, and none in the period is left out, however brief.
+- Every announcement gets one finding. With `--only`, every one inside does, and no other.
+- A finding agrees with the whole of both listings. Each change in it really happens, and none in the
+  period is left out, however brief.
 - A route needs attention exactly when it conflicts now or at some moment of the period, or stops
   being valid in it. So there are no false alarms.
 
@@ -119,6 +156,8 @@ The totals:
 - Each of the six address totals, in IPv4 and in IPv6, is what you'd get by asking the listings about
   every address in turn. None is counted twice or left out. That includes the addresses with no valid
   route, and those that will lose every one. Working out the totals never panics.
+- With `--only`, that holds of the addresses of the announcements inside. The last two totals go by
+  every valid route, inside or not.
 
 The members' report:
 - Now and at every moment of the period, a member's lines list an address as unreachable, or as
@@ -139,10 +178,13 @@ Reading the servers, for both the collector and the registry:
 - Every call tells the HTTP client to refuse a reply of more than 1 GiB.
 
 The command:
-- It reads the announcements, then the authorizations, then the clock. It judges just those entries,
+- It reads the announcements, then the authorizations, then the clock. It judges by just those entries,
   from that moment until exactly `--days` later.
 - It never judges an empty listing.
-- It starts on the listings only once any members file has been read and accepted.
+- It starts on the listings only once any members file has been read and accepted, and never with
+  both `--only` and `--members`.
+- Once a report is written, the exit code is 0 exactly when none of its findings needs attention and,
+  with `--only`, there's at least one. With `--members`, it's 0 exactly when every member is `ok`.
 
 ## What's only tested
 - That a healthy server's listing is accepted, and that a gap is mended if a reload can mend it. The
@@ -159,7 +201,9 @@ The command:
 - That a member with routes is `ok` exactly when none of them needs attention, and that its lines are
   the very same whoever else is listed.
 - How long a report takes, on a million routes and on crowded blocks.
-- The report's text, including which figure goes in which row, and the exit codes.
+- The report's text, including that each finding is in one list, which figure goes in which row, and
+  the `Only` line.
+- Reading the blocks from the command line, and which of the codes 1 to 4 a run exits with.
 
 The judging, the totals and the members' lines are also compared with two independent models on
 generated networks. The command runs against fake servers that fail, stall and lose changes, and over

@@ -1,4 +1,4 @@
-"""Prints both reports on a made-up research network: python3 demo/demo.py PROGRAM [OPTION...]"""
+"""Prints each kind of report on a made-up research network: python3 demo/demo.py PROGRAM [OPTION...]"""
 import subprocess
 import sys
 
@@ -29,6 +29,10 @@ def sample():
 if __name__ == "__main__":
     with serve(*sample()) as options:
         subprocess.run(sys.argv[1:] + options)
+
+    print("\nWith --only:\n", flush=True)
+    with serve(*sample()) as options:
+        subprocess.run(sys.argv[1:] + options + ["--only", "10.1.2.0/24"])
 
     print("\nWith --members:\n", flush=True)
     with serve(*sample()) as options, members_option(MEMBERS) as option:
