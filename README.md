@@ -140,69 +140,78 @@ The collector's entries are announcements, and the registry's are authorizations
 - A reply has to be under 1 GiB, before and after any gzip is undone.
 
 ## What's proved
+The proofs begin once a reply has been decoded, and end before the report is written as text. Both of
+those jobs are only tested.
+
 Judging a route:
-- An announcement is valid exactly when some authorization in force matches it, whatever the others
-  say. It's uncovered exactly when none in force holds its whole block. A conflict is "too specific"
-  exactly when one of those that do hold it names its network, other than AS 0.
-- A fallback is announced, holds the whole block and is valid at that moment. If there's any such
-  route, the most specific is chosen.
-- Every announcement gets one finding. With `--only`, every one inside does, and no other.
-- A finding agrees with the whole of both listings. Each change in it really happens, and none in the
-  period is left out, however brief.
+- A route is valid exactly when some authorization in force holds its whole block, allows its size and
+  names its network, whatever the others say. AS 0 names no network.
+- It's uncovered exactly when no authorization in force holds its whole block. Otherwise it conflicts,
+  and is "too specific" exactly when one that does hold the block names its network.
+- A route that isn't valid is "carried by" another exactly when some announced route holds its whole
+  block and is valid at that moment. The most specific is chosen.
+- Every route is judged once, by the whole of both listings. With `--only`, every route inside is, and
+  no other.
+- Each change that's forecast follows from the listings, and none in the period is left out, however
+  brief.
 - A route needs attention exactly when it conflicts now or at some moment of the period, or stops
   being valid in it. So there are no false alarms.
 
-The totals:
+The full report's totals:
 - Each of the six address totals, in IPv4 and in IPv6, is what you'd get by asking the listings about
-  every address in turn. None is counted twice or left out. That includes the addresses with no valid
-  route, and those that will lose every one. Working out the totals never panics.
-- With `--only`, that holds of the addresses of the announcements inside. The last two totals go by
-  every valid route, inside or not.
+  every address in turn. None is counted twice or left out. Working out the totals never panics.
+- With `--only`, that holds of the addresses of the routes inside. The last two totals go by every
+  valid route, inside or not.
 
 The members' report:
-- Now and at every moment of the period, a member's lines list an address as unreachable, or as
-  diverted to a network, exactly when the whole of both listings make it so. That holds whichever other
-  members there are. Writing those lines out as text is only tested.
+- A member's address is listed as unreachable, or as diverted to a network, for exactly the moments
+  when the listings make it so, whichever other members there are. The rest of this report is only
+  tested, including which members are `ok`.
 
 Reading the servers, for both the collector and the registry:
-- A change from a feed is applied only if it's the very next one of the same session, and then
-  exactly. It's never applied if it removes a doubled entry. So if a server counts its copies, the
-  snapshot and each change leave an entry listed exactly when a copy of it is left.
-- The entries that are handed on all come from one load, in which every request got a readable reply
-  in the end and every page fitted. That load reached a `latest` that one of its pages gave. If
-  it didn't reach them all, it wrote a line to standard error.
-- A reload isn't behind any snapshot, `latest` or change that its session gave before, and after a
-  410 it has at least one more change. It isn't from an earlier session than the newest, going by the
-  order in which they first came up.
+- A change is applied only if it's the very next one of the same session, and removes no doubled entry.
+  It then removes and adds just the entries that it names.
+- One change never drops an entry while the server still has a copy of it, provided that the server
+  reports each copy. That a snapshot and a whole series of changes give the server's listing is only
+  tested.
+- A listing is used only if, from its snapshot on, every request was answered in the end and the feed
+  had no gap.
+- That listing has reached a `latest` that one of its pages gave. If another page gave a higher one, a
+  line is written to standard error.
+- A reloaded listing isn't behind any snapshot, `latest` or change that its session gave before. Nor is
+  it from a session that has been replaced, taking the one that came up later to be the newer. That a
+  reload gets past a 410 is only tested.
 - A block that's written as a bare address, with no `/`, is refused.
 - Every call tells the HTTP client to refuse a reply of more than 1 GiB.
 
 The command:
 - It reads the announcements, then the authorizations, then the clock. It judges by just those entries,
-  from that moment until exactly `--days` later.
+  and the period ends exactly `--days` after that moment.
 - It never judges an empty listing.
 - It starts on the listings only once any members file has been read and accepted, and never with
   both `--only` and `--members`.
-- Once a report is written, the exit code is 0 exactly when none of its findings needs attention and,
-  with `--only`, there's at least one. With `--members`, it's 0 exactly when every member is `ok`.
+- Once a report is written, the exit code is 0 exactly when none of its routes needs attention and,
+  with `--only`, there's at least one. With `--members`, it's 0 exactly when the report calls every
+  member `ok`.
 
 ## What's only tested
 - That a healthy server's listing is accepted, and that a gap is mended if a reload can mend it. The
   proofs about reading would also hold of a program that always gave up.
-- That the copy ends up with just the snapshot's entries and the feed's changes. The proofs cover the
-  snapshot and each change, but not the whole series.
 - That a growing feed is followed for ten more rounds and no further, and what the warning says.
 - The requests themselves: which server and path they go to, `no-cache`, the retries, that redirects
-  aren't followed, and the waits between reloads. Also that other malformed entries are refused.
-- That authorizations aren't read as announcements, and that one URL can't be given for both servers.
-- That the period includes its last moment and not its first, which the proofs take as its definition.
-- In the members' report: reading the file, the `renew` and `authorize or withdraw` lines, the order of
-  the lines and the two totals. Also that each outage is given whole, and in the fewest blocks.
+  aren't followed, and the waits between reloads.
+- That other malformed entries are refused, that authorizations aren't read as announcements, and that
+  one URL can't be given for both servers.
+- Which moments are looked at, which the proofs take as given. Changes are forecast from just after now,
+  and members' outages from now, both up to and including the period's last moment.
+- In the members' report: reading the file, that each of its members appears under its own name, the
+  `renew`, `authorize or withdraw` and `no routes` lines, the order of the lines and the two totals.
+  Also that each outage is given whole, and in the fewest blocks.
 - That a member with routes is `ok` exactly when none of them needs attention, and that its lines are
   the very same whoever else is listed.
 - How long a report takes, on a million routes and on crowded blocks.
-- The report's text, including that each finding is in one list, which figure goes in which row, and
-  the `Only` line.
+- In the report's text: that each route is in one list, which figure goes in which row, and the `Only`
+  line.
 - Reading the blocks from the command line, and which of the codes 1 to 4 a run exits with.
 
 The judging, the totals and the members' lines are also compared with two independent models on
