@@ -57,3 +57,61 @@ when something is wrong. R is the route 10.1.0.0/16 from AS64501.
     with AS 0 authorized for 0.0.0.0/0, one member that announces that block brings the report to 40 MB.
     Ten bring it to 390 MB and 7 s, twice the full report's time. Fifty bring it to 1.9 GB, 33 s and
     10 GB of memory.
+
+## 2027-01-09, again, at c9a7489
+One more small bug, and still no wrong status, total or outage for the listings that were read. Bug 1
+is still there. The numbers go on from those above.
+
+Tried, on the built command against servers on the loopback address:
+- https, with good, untrusted, expired and misnamed certificates, and with abrupt closes. URLs with a
+  query, a user name or an IPv6 address, and the two servers swapped.
+- Chunked and interim replies, dropped connections, 410s with odd bodies, and calls or waits of up to
+  two minutes. Each required field left out, and odd content in the ignored fields.
+- 2,000 runs against servers that keep changing, restart and lose changes, with times a microsecond
+  apart. 121 gave up on a gap. In the rest, the lists, the changes and the exit code, with and without
+  `--only`, matched a new model at the serials in the heading.
+- Options given twice, members files reached through links, stop signals, a full or closed standard
+  error, and a slow reader of the report.
+- 80,000 members, one member with 200,000 routes, a million sparse IPv6 routes, 300 default routes
+  above a million others, and years of expired authorizations.
+
+### Bugs
+**2. Over https, a server that's slow to take a connection gets 10 s, whatever `--timeout` says.** This
+is minor, since the run fails loudly.
+- Input: an https server with a trusted certificate waits 12 s before it starts each TLS handshake, as
+  a busy one may, and then answers at once. As the collector it announces 10.1.0.0/16 from AS64501, and
+  as the registry it authorizes just that.
+- Right answer: a report and exit 0. README.md and `--help` say that `--timeout` is "how long one call
+  may take", 60 s by default, and no shorter limit is given. The same wait over http gives the report,
+  and so does a wait of 9 s over https.
+- What it did: gave up on each of three tries after 10 s, printed no report, and exited with 3 and "the
+  TLS handshake timed out. It gets at most 10 s, whatever timeout is". So it does with `--timeout 5m`.
+
+### For the owner to decide
+Each of these was seen. The first three can give exit 0 when something is wrong. R is as above.
+
+11. **If `--members` is given twice, the first file is dropped without a word.** R is North's and valid,
+    and South's 10.2.0.0/16 is conflicting and unreachable. `--members south.txt --members north.txt`
+    prints just `North: ok` and totals of 0, and exits 0. The other way round, it exits 1. Since `--only`
+    does add up, a user may expect this to. Should it be refused?
+12. **A second network on a line of the members file is taken for part of the name.** With the same
+    routes, `AS64501 AS64502 North` gives `AS64502 North: ok` and exit 0, and AS64502 isn't watched. So
+    it goes when two files are joined and the first has no final line end: `NorthAS64502 South: ok`.
+13. **`--only` says nothing of addresses in the block that depend on a broader route alone.** AS1's
+    10.0.0.0/8 will conflict in five days, and 10.1.0.0/24 stays valid. `--only 10.1.0.0/16` exits 0,
+    with no changes and 0 "Losing every valid route", though 65,280 of that block's addresses will be
+    unreachable. The ticket asks for this. Should the report name the broader route?
+14. **A comment after a name splits a member in two.** With `AS64501 North # campus` and `AS64511 North`,
+    R conflicts, and AS64511's valid 10.0.0.0/8 carries it. The report says `diverted to AS64511` and
+    counts 65,536 diverted addresses, though the traffic stays with North.
+15. **A route that's retired during the run is called conflicting.** After the collector has been read,
+    10.2.0.0/16 is withdrawn, and then its authorization is removed, leaving one for AS 0 above it. The
+    route never conflicted while it was announced, but it's reported so, with exit 1. The chance lasts
+    for as long as the registry takes to read.
+16. **Authorizations that expired long ago slow down every route beneath them.** A million /24s lie in
+    sixteen /8s, each with one authorization in force, and the full report takes 3 s. If the registry
+    also keeps a year of each one's expired daily renewals, it takes 22 s. With three years (17,536
+    entries in all) it takes 65 s, and the members' report 33 s. README.md calls another case the slowest.
+17. **A brief failure can still lose the run.** Without a `Retry-After`, the three tries are over in
+    about 0.2 s, so a registry that drops connections for one second gives exit 3. And a reply that's cut
+    short is tried again if it stated its length, but not if it didn't.
