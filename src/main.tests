@@ -555,6 +555,31 @@ test "a bad line of the members file is named before any call" {
   })
 }
 
+test "a members file that could hide a network is refused, with nothing to upset a terminal" {
+  with_servers(() => {
+    (members, line, fault) = each(
+      ("AS64501 North\rAS64502 South\r", 1, "control character"),
+      ("AS64501 North\n# joined in May\rAS64502 South\n", 2, "control character"),
+      ("AS64501 North\nAS64502 So\u{1b}[2Kuth\n", 2, "control character"),
+      ("# members\nAS64500 Backbone\nAS64501 AS64502 North\n", 3, "another network"),
+      ("AS64500 Backbone\n\n# both files\nAS64501 NorthAS64502 South\n", 4, "another network"),
+    )
+    run = routewatch_for(members)
+    expect refuses_members(run) and run.stderr.contains("line {line} ")
+    expect run.stderr.contains(fault) and not run.stderr.trim_suffix("\n").has_controls()
+  })
+}
+
+test "a comment may mention a network, and a name may have a tab, AS or a digit" {
+  with_servers(() => {
+    set_peer("collector", :down)
+    run = routewatch_for(
+      "# AS64502 South has left\r\nAS64501\tNASA Ames\tBuilding 7\r\r\nAS64503 Atlas2 Lab #2 AS\n"
+    )
+    expect gave_up(run) and run.stderr.contains("collector")
+  })
+}
+
 test "with a good members file, a server that fails keeps its exit code" {
   with_servers(() => {
     name = each("collector", "registry")
