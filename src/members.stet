@@ -34,8 +34,40 @@ fn parse_line(line: Str, line_number: Int) -> (Asn, Str) {
   fail BadMembers.out_of_range(line_number)
 }
 
+// Whether `AS` and a digit are written here.
+spec fn starts_network(text: [u8], at: Int) -> Bool {
+  0 <= at
+    and at + 2 < text.size
+    and text[at] == 'A'
+    and text[at + 1] == 'S'
+    and text[at + 2].is_digit()
+}
+
+// Whether `AS` and the whole of this number are written here.
+spec fn gives_network(text: [u8], at: Int, network: Asn) -> Bool {
+  starts_network(text, at) and any end in at + 3..text.size {
+    not text[end].is_digit()
+      and text[at + 2..end].parse_digits(10) is some(number)
+      and number == network
+  }
+}
+
 // Returns the members in the order that they're first named.
 pub fn parse_members(text: Str) -> List<Member> {
+  // Every network that's written outside a comment, wherever it is on its line, is some member's.
+  claim if succeeds {
+    every untrimmed in text.lines() {
+      line = unicode.trim(untrimmed)
+      every at in 0..line.size {
+        if starts_network(line, at) and not line.starts_with("#") {
+          any member in result {
+            any network in member.networks { gives_network(line, at, network) }
+          }
+        }
+      }
+    }
+  }
+
   var by_name = Map<Text, Member>(), given = Set<Asn>()
   for index, untrimmed in text.lines() {
     line = unicode.trim(untrimmed)

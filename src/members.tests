@@ -35,3 +35,61 @@ test "a number can't be given again, however it's written and whoever has it" {
 test "there has to be a member" {
   expect parse_members(each("", "# nobody yet\n\n   \n")) fails :nobody
 }
+
+// What follows an entry of the file, and whether an editor or a terminal may start a new line
+// there.
+table Joint | written: Str | breaks: Bool {
+  lf        | "\n"         | true
+  cr_lf     | "\r\n"       | true
+  cr        | "\r"         | true
+  vertical  | "\u{b}"      | true
+  form_feed | "\u{c}"      | true
+  record    | "\u{1e}"     | true
+  next_line | "\u{85}"     | true
+  line      | "\u{2028}"   | true
+  paragraph | "\u{2029}"   | true
+  space     | " "          | false
+  tab       | "\t"         | false
+  comma     | ","          | false
+  joined    | ""           | false
+  marked    | "\u{feff}"   | false
+}
+
+// An entry ends with LF unless it has a joint, so that many files are accepted.
+data Entry { has_hash: Bool, has_name: Bool, joint: Joint? }
+
+type Entries = List<Entry> where it.size <= 4
+
+test "a file is refused, or its reader sees just the networks that are watched" (entries: Entries) {
+  var text = "AS1 First\n", seen: List<Asn> = [1], starts_line = true, is_comment = false
+  for at, entry in entries {
+    if starts_line { is_comment = entry.has_hash }
+    if not is_comment { seen.push(Asn(at + 2)) }
+
+    joint = entry.joint else :lf
+    text.add(if entry.has_hash { "# AS{at + 2}" } else { "AS{at + 2}" })
+    text.add(if entry.has_name { " North{joint.written}" } else { joint.written })
+    starts_line = joint.breaks
+  }
+
+  members = parse_members(text) catch _ {
+    expect entries.any(entry => not entry.has_name or (entry.joint else :lf) is not :lf | :cr_lf)
+    return
+  }
+
+  expect members.flat_map(each => each.networks.keys()).sorted() == seen
+}
+
+test "just the controls and line separators are refused within a name or a comment" {
+  start = each("AS2 So", "# So")
+  for code in 0..0x2100 {
+    character = Char.of(u32(code)) else panic("not a character")
+    text = "AS1 North\n{start}{character}uth"
+    if code is 0..=8 | 0xb..=0x1f | 0x7f..=0x9f | 0x2028 | 0x2029 {
+      expect parse_members(text) fails BadMembers
+    } else if character != '\n' {
+      expect parse_members(text).map(each => copy each.name)
+        == if start == "# So" { ["North"] } else { ["North", "So{character}uth"] }
+    }
+  }
+}
