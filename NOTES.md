@@ -25,6 +25,8 @@ None.
 13. With `--only`, every announcement inside my blocks is listed once, and no other is listed.
 14. A report with `--only` exits 0 exactly when some announcement is inside, and none of those needs
     attention.
+15. If my members file is accepted, every network written in it as `AS` and a number, outside a
+    comment, is watched.
 
 ## Other rules
 - The servers speak the protocol that README.md gives. No credentials are sent.
@@ -76,8 +78,8 @@ None.
 - The members file is UTF-8, or else it's unreadable. It may begin with a byte-order mark, and its lines
   end with LF or CR LF. Any Unicode white space is trimmed from a line's ends.
 - A network in that file is `AS`, in capitals, and decimal digits. `AS007` is `AS7`.
-- A name is the rest of its line, with any `#` or inner white space. Names are compared and printed
-  exactly as they're written.
+- A name is the rest of its line, with any `#` or inner white space that README.md allows. So a `#` after
+  a name doesn't begin a comment. Names are compared and printed exactly as they're written.
 - Outages are compared as the period shows them. All that are under way start `now`, and all that
   outlast the period have the same end. One that ends at the period's last moment has an `until`.
 - An authorization that's never in force gets no `renew` line.

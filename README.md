@@ -79,6 +79,13 @@ are one member:
     AS64502 South College
     AS64503 North University
 
+So that no network goes unwatched, the file is refused if a line, once the white space at its ends has
+been trimmed, has either of these:
+- A control character other than a tab (U+0000 to U+001F, or U+007F to U+009F), or U+2028 or U+2029,
+  even in a comment. So lines can't end with CR alone.
+- A name with `AS`, in capitals, straight before a digit from 0 to 9, even an innocent one such as
+  `TEXAS2`. A comment may mention a network.
+
 The demo prints this report too:
 
     Backbone:
@@ -164,6 +171,8 @@ The full report's totals:
   valid route, inside or not.
 
 The members' report:
+- If the file is accepted, every network that's written in it as `AS` and a number, on a line that
+  isn't a comment, is read as some member's. That a comment can't hide a line is only tested.
 - A member's address is listed as unreachable, or as diverted to a network, for exactly the moments
   when the listings make it so, whichever other members there are. The rest of this report is only
   tested, including which members are `ok`.
@@ -204,9 +213,10 @@ The command:
   one URL can't be given for both servers.
 - Which moments are looked at, which the proofs take as given. Changes are forecast from just after now,
   and members' outages from now, both up to and including the period's last moment.
-- In the members' report: reading the file, that each of its members appears under its own name, the
-  `renew`, `authorize or withdraw` and `no routes` lines, the order of the lines and the two totals.
-  Also that each outage is given whole, and in the fewest blocks.
+- Which members files are accepted, and which member a network is read into.
+- In the members' report: that each of the file's members appears under its own name, the `renew`,
+  `authorize or withdraw` and `no routes` lines, the order of the lines and the two totals. Also that
+  each outage is given whole, and in the fewest blocks.
 - That a member with routes is `ok` exactly when none of them needs attention, and that its lines are
   the very same whoever else is listed.
 - How long a report takes, on a million routes and on crowded blocks.

@@ -21,6 +21,16 @@ test "a malformed line is named, counting those that are skipped" {
   expect parse_members("# members\n\n{line}\nAS2 South") fails :malformed(3)
 }
 
+test "a name can't have AS straight before a digit, wherever that is" {
+  name = each("AS0", "AS9 North", "North\tAS2", "TEXAS2", "ASAS2x", "North # was AS2", "éAS2")
+  expect parse_members("# AS2\nAS1 {name}\nAS3 So\ruth") fails :network_in_name(2)
+}
+
+test "a name may come close to that" {
+  name = each("AS", "AS 2", "as2", "As2", "aS2", "S2", "ASN2", "AS-2", "AS/", "AS:", "AS٢", "2AS")
+  expect parse_members("AS1 {name}") == [member(name, [1])]
+}
+
 test "a number has to be from 1 to 4294967295" {
   number = each("0", "4294967296", "99999999999999999999999")
   expect parse_members("AS4294967295 North\nAS{number} South") fails :out_of_range(2)
@@ -86,7 +96,7 @@ test "just the controls and line separators are refused within a name or a comme
     character = Char.of(u32(code)) else panic("not a character")
     text = "AS1 North\n{start}{character}uth"
     if code is 0..=8 | 0xb..=0x1f | 0x7f..=0x9f | 0x2028 | 0x2029 {
-      expect parse_members(text) fails BadMembers
+      expect parse_members(text) fails :has_control(2)
     } else if character != '\n' {
       expect parse_members(text).map(each => copy each.name)
         == if start == "# So" { ["North"] } else { ["North", "So{character}uth"] }
