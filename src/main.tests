@@ -324,6 +324,42 @@ test "a bad command line exits with 2" {
   })
 }
 
+fn refuses_repeat(run: CommandResult, option: Str) -> Bool {
+  run.exit_code == 2
+    and run.stdout == ""
+    and run.stderr.contains("{option} was given twice")
+    and Peers.requests.is_empty()
+}
+
+test "a second members file or server is refused, and doesn't replace the first" {
+  with_servers(() => {
+    write_file("south.txt", "AS64502 South\n")
+    write_file("north.txt", "AS64501 North\n")
+    expect refuses_repeat(routewatch("--members south.txt --members north.txt"), "--members")
+
+    options = "--only 10.1.0.0/16 --only 10.2.0.0/16 --registry http://127.0.0.1:1/other"
+    expect refuses_repeat(routewatch(options), "--registry")
+  })
+}
+
+test "no option but --only can be given twice, even with the same value" {
+  with_servers(() => {
+    write_file("members.txt", "AS1 North\n")
+    (option, value) = each(
+      ("--collector", peer_address("collector")),
+      ("--registry", peer_address("registry")),
+      ("--days", "30"),
+      ("--timeout", "60s"),
+      ("--members", "members.txt"),
+    )
+    again = "{option}{each(" ", "=")}{value}"
+    expect refuses_repeat(
+      routewatch("--days 30 --timeout 60s --members members.txt {again}"),
+      option,
+    )
+  })
+}
+
 // ## Doubtful listings
 
 // OWN authorizes exactly the route, and OTHER alone would make it conflict.
