@@ -92,4 +92,5 @@ None.
   still counts as one.
 - The `Only` line drops a block that's given again, however it's spelled, but not one that lies within
   another.
+- `--help` prints the help and exits 0, even if it's given twice.
 - `--only` with `--members` is refused before the members file is read.

@@ -18,7 +18,7 @@ such as these:
 
 For your own servers, run `out/routewatch --collector URL --registry URL`. The collector lists the
 announcements. `--days N` says how far to look ahead (30 by default), and `--timeout TIME` how long
-one call may take (60s).
+one call may take (60s). Only `--only` may be given more than once.
 
 | Exit code | Meaning |
 |-|-|

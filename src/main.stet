@@ -177,7 +177,7 @@ fn main() -> u8 {
   // A report exits with 0 exactly when it has routes and nothing in it needs attention.
   claim if run called { (result == 0) == run returned false }
 
-  options = cli.read<Options>("routewatch") catch e { return cli.report(e) }
+  options = cli.read<Options>("routewatch", reject_repeats: true) catch e { return cli.report(e) }
   needs_attention = run(options) catch failure {
     return match failure {
       :bad_option(message) => io.report(2, "routewatch: {message}")
