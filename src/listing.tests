@@ -16,7 +16,12 @@ test "changes are applied in order" {
 }
 
 test "a change removes before it adds, and a listing has each entry once" {
-  expect after_page(8, [delta(8, removed: [1, 1], added: [1, 2])]) == [1, 2]
+  expect after_page(8, [delta(8, removed: [1], added: [1, 2])]) == [1, 2]
+}
+
+test "removing an entry twice in one change is a gap, even to add it back" {
+  expect after_page(8, [delta(8, removed: [1, 1])]) fails Gap.removes_unknown(8)
+  expect after_page(8, [delta(8, removed: [1, 1], added: [1, 2])]) fails Gap.removes_unknown(8)
 }
 
 test "removing a doubled entry is a gap, even to renew it" {

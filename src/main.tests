@@ -440,6 +440,48 @@ test "there's no report if every load loses one of two copies" {
   })
 }
 
+// Without OWN, this authorization for AS 0 makes the route conflict.
+const zero: Text = `{"block":"10.0.0.0/8","max_length":8,"origin":0,` + dates + "\}"
+
+fn removing_own_twice(added: Str = "") -> List<Text> {
+  [snapshot(1, [own, zero]), page(2, change(2, removed: "{own},{own}", added))]
+}
+
+test "a change that removes an authorization twice is a gap, even if it adds it back" {
+  with_servers(() => {
+    gap = removing_own_twice(added: each("", own))
+    run = routewatch_given("registry", gap + [snapshot(2, [own, zero]), page(2)])
+    expect says_route_is_valid(run)
+    expect run.stderr
+      == "reloading the registry, since change 2 removes an entry that isn't listed\n"
+  })
+}
+
+test "there's no report if every load meets such a change" {
+  with_servers(() => {
+    run = routewatch_given("registry", List.filled(4, removing_own_twice()).flat_map(load => load))
+    expect gave_up(run) and run.stderr.count("reloading the registry") == 3
+  })
+}
+
+test "a conflicting route isn't dropped by a change that withdraws it for two peers" {
+  with_servers(() => {
+    south = `{"block":"10.2.0.0/16","origin":64502}`
+    removed = with_fields(south, `"peer":1`) + "," + with_fields(south, `"peer":2`)
+    Peers.scripts["registry"] = listing_of([own, zero])
+    Peers.scripts["collector"] = [
+      snapshot(1, [route, south]),
+      page(2, change(2, removed)),
+      snapshot(2, [route, south]),
+      page(2),
+    ]
+    run = routewatch()
+    expect run.exit_code == 1 and run.stdout.contains("Conflicting:\n  10.2.0.0/16  AS64502")
+    expect run.stderr
+      == "reloading the collector, since change 2 removes an entry that isn't listed\n"
+  })
+}
+
 test "a doubled entry that nothing removes causes no reload" {
   with_servers(() => {
     run = routewatch_given("registry", listing_of([other, first_copy, second_copy]))
