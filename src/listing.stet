@@ -97,12 +97,13 @@ fn Listing.apply<T: Key + Copy + Owned>(edit self, delta: Delta<T>) {
     }
   }
 
-  // If the server counts its copies, an entry is listed here for as long as one of them is left.
+  // If the server counts its copies, no more are removed than it had listed, and an entry is listed
+  // here for as long as one of them is left.
   claim if succeeds {
     every entry: T, copies: Int {
       left = copies - copies_in(delta.removed, entry)
-      if (old self).agrees(entry, copies) and left >= 0 {
-        @agrees(entry, left + copies_in(delta.added, entry))
+      if copies >= 0 and (old self).agrees(entry, copies) {
+        left >= 0 and @agrees(entry, left + copies_in(delta.added, entry))
       }
     }
   }

@@ -41,6 +41,39 @@ test "a renewal doubles nothing" {
   expect after_page(9, [delta(8, removed: [1], added: [1]), delta(9, removed: [1])]) == [2]
 }
 
+type Entry = Int where 0 <= it < 3
+type Step = remove(Entry) | add(Entry) | end_change
+
+test "there's a gap exactly when a removal finds no copy or several, however changes are cut" (
+  steps: List<Step>,
+) {
+  var changes: List<Delta<Int>> = [delta(8)]
+  for step in steps {
+    last = changes.size - 1
+    match step {
+      :remove(entry) => changes[last].removed.push(entry)
+      :add(entry) => changes[last].added.push(entry)
+      :end_change => changes.push(delta(8 + changes.size))
+    }
+  }
+
+  var copies = [0, 1, 2]
+  for change in changes {
+    for entry in change.removed {
+      if copies[entry] != 1 {
+        expect after_page(7 + changes.size, changes) fails Gap
+        return
+      }
+
+      copies[entry] -= 1
+    }
+
+    for entry in change.added { copies[entry] += 1 }
+  }
+
+  expect after_page(7 + changes.size, changes) == [0, 1, 2].filter(entry => copies[entry] > 0)
+}
+
 test "a serial that's skipped, repeated or out of order is a gap" {
   expect after_page(9, [delta(9)]) fails Gap.missing(7)
   expect after_page(10, [delta(8), delta(10)]) fails Gap.missing(8)
