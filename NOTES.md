@@ -27,6 +27,7 @@ None.
     attention.
 15. If my members file is accepted, every network written in it as `AS` and a number, outside a
     comment, is watched.
+16. Removing an entry more often than it was listed is always a gap.
 
 ## Other rules
 - The servers speak the protocol that README.md gives. No credentials are sent.

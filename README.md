@@ -138,6 +138,7 @@ The collector's entries are announcements, and the registry's are authorizations
   it still counts once. The command doesn't guess whether a copy remains, so a change that removes a
   doubled entry is a gap. A server that makes such a change after each of four snapshots in a row gets
   no report, as may a busy collector that lists a route once for each peer.
+- A change that removes one entry twice is a gap too, even if it adds the entry back.
 - Serials go up by one. `latest` is the newest, and a page may stop short of it. The command sets
   out for the first page's `latest`. Once it's there, it sets out again for the highest that the pages
   have given, at most ten times. If the feed is still ahead, there's the usual report and exit code,
@@ -178,8 +179,9 @@ The members' report:
   tested, including which members are `ok`.
 
 Reading the servers, for both the collector and the registry:
-- A change is applied only if it's the very next one of the same session, and removes no doubled entry.
-  It then removes and adds just the entries that it names.
+- A change is applied only if it's the very next one of the same session, and each entry that it removes
+  is listed, isn't doubled and is removed just once. It then removes and adds just the entries that it
+  names.
 - One change never drops an entry while the server still has a copy of it, provided that the server
   reports each copy. That a snapshot and a whole series of changes give the server's listing is only
   tested.

@@ -86,8 +86,10 @@ fn Listing.add<T: Key + Copy + Owned>(edit self, added: [T]) {
 fn Listing.apply<T: Key + Copy + Owned>(edit self, delta: Delta<T>) {
   // Only the very next change is taken, and only if it fits what's listed.
   claim succeeds
-    == (delta.serial == old @serial + 1
-      and every gone in delta.removed { (old @entries).has(gone) and not (old @doubled).has(gone) })
+    == (delta.serial == old @serial + 1 and every gone in delta.removed {
+      (old self).agrees(gone, 1) and copies_in(delta.removed, gone) == 1
+    })
+
   claim @session == old @session
   claim if succeeds { @serial == delta.serial }
   claim if succeeds {
@@ -118,7 +120,10 @@ fn Listing.apply<T: Key + Copy + Owned>(edit self, delta: Delta<T>) {
       @entries.has(entry) == (before.has(entry) and not delta.removed[..at].has(entry))
     }
 
-    @entries.swap_remove(gone)
+    invariant every entry: T { copies_in(delta.removed[..at], entry) <= 1 }
+
+    // If it's been removed already, the server had a copy that we never heard of.
+    if not @entries.swap_remove(gone) { fail Gap.removes_unknown(delta.serial) }
   }
 
   @add(delta.added)
