@@ -54,6 +54,7 @@ shared type Servers {
   redirect: Int? = none,  // the status that sends the next request back to the same place
   hiccups: List<Int> = [],  // the status for each of the next requests, or 200 to answer it
   scripts: Map<Text, List<Text>> = Map(),  // a server's replies in turn, in place of its listing
+  upsets: Map<Text, List<FakeResponse>> = Map(),  // what a server replies before it's healthy
 }
 
 Servers is Peers {
@@ -64,6 +65,10 @@ Servers is Peers {
     @requests.push(request)
     if @redirect.take() is some(status) {
       return FakeResponse { status, headers: [("location", "/snapshot")] }
+    }
+
+    if edit @upsets.get(request.peer) is some(replies) and not replies.is_empty() {
+      return replies.remove(0)
     }
 
     status = if @hiccups.is_empty() { 200 } else { @hiccups.remove(0) }
@@ -279,6 +284,36 @@ test "every call gets its three tries, however many went before it" (
     run = routewatch()
     expect run.exit_code == 0
     expect run.stdout.ends_with(all_is_well.replace("collector serial 2", "collector serial 60"))
+  })
+}
+
+fn calls_to(server: Str) -> List<PeerRequest> { Peers.requests.filter(it => it.peer == server) }
+
+// A reply that says it's gzip, and isn't.
+fn mislabeled(status: Int) -> FakeResponse {
+  FakeResponse { status, headers: [("content-encoding", "gzip")], body: "busy" }
+}
+
+test "a 503 that's wrongly marked as gzip is tried three times" {
+  with_servers(() => {
+    failures = each(2, 9)
+    Peers.upsets["registry"] = List.filled(failures, mislabeled(503))
+    run = routewatch()
+    if failures == 2 {
+      expect says_all_is_well(run)
+    } else {
+      expect gave_up(run) and calls_to("registry").size == 3
+    }
+  })
+}
+
+test "a 429 that's wrongly marked as gzip has its Retry-After waited for" {
+  with_servers(() => {
+    var reply = mislabeled(429)
+    reply.headers.push(("retry-after", "1"))
+    Peers.upsets["collector"] = [reply]
+    expect says_all_is_well(routewatch())
+    expect Peers.requests[1].at - Peers.requests[0].at >= 1s
   })
 }
 
