@@ -1,4 +1,5 @@
 // These tests run the real main against two fake servers, on a simulated network and clock.
+import gzip
 import json { Json }
 import server/scenarios {
   Behavior, CommandResult, FakeResponse, PeerRequest, Peers, checkpoint, peer_address, run_command,
@@ -314,6 +315,64 @@ test "a 429 that's wrongly marked as gzip has its Retry-After waited for" {
     Peers.upsets["collector"] = [reply]
     expect says_all_is_well(routewatch())
     expect Peers.requests[1].at - Peers.requests[0].at >= 1s
+  })
+}
+
+type Content = nothing_at_all | words | not_utf8 | a_listing | zipped | zipped_in_part
+type Label = identity | gzip | br
+type Wait = Int where 0 <= it <= 3
+
+// A reply that turns a call away, and the seconds of its Retry-After.
+data Refusal { hiccup: Hiccup, content: Content, label: Label, wait: Wait? }
+  where hiccup is not :no_answer
+
+type Refusals = List<Refusal> where it.size <= 3
+
+fn Refusal.reply(self) -> FakeResponse {
+  zipped = gzip.compress("busy")
+  bytes: List<u8> = match @content {
+    :nothing_at_all => []
+    :words => concat(["busy"])
+    :not_utf8 => [0xff, 0]
+    :a_listing => concat([snapshot(0, [])])
+    :zipped => zipped
+    :zipped_in_part => copy zipped[..zipped.size - 1]
+  }
+
+  var reply = FakeResponse { status: @hiccup.status, binary_body: bytes }
+  reply.headers.push(("content-encoding", @label.name))
+  if @wait is some(seconds) { reply.headers.push(("retry-after", "{seconds}")) }
+  reply
+}
+
+test "a call that's turned away gets its tries and its waits, whatever the bodies" (
+  refusals: Refusals,
+  is_registry: Bool,
+) {
+  with_servers(() => {
+    server = if is_registry { "registry" } else { "collector" }
+    Peers.upsets[server] = refusals.map(refusal => refusal.reply())
+    run = routewatch()
+    calls = calls_to(server)
+    if refusals.size < 3 {
+      expect says_all_is_well(run)
+    } else {
+      expect gave_up(run) and calls.size == 3
+    }
+
+    for i, refusal in refusals.first_items(2) {
+      expect calls[i + 1].at - calls[i].at >= 1s * (refusal.wait else 0)
+    }
+  })
+}
+
+test "a Retry-After that's too long ends the run at once, whatever the body" {
+  with_servers(() => {
+    var reply = mislabeled(each(429, 500, 502, 503, 504))
+    if each(false, true) { reply.headers.clear() }
+    reply.headers.push(("retry-after", "3600"))
+    Peers.upsets["registry"] = [reply]
+    expect gave_up(routewatch()) and calls_to("registry").size == 1
   })
 }
 
