@@ -55,7 +55,8 @@ shared type Servers {
   redirect: Int? = none,  // the status that sends the next request back to the same place
   hiccups: List<Int> = [],  // the status for each of the next requests, or 200 to answer it
   scripts: Map<Text, List<Text>> = Map(),  // a server's replies in turn, in place of its listing
-  upsets: Map<Text, List<FakeResponse>> = Map(),  // what a server replies before it's healthy
+  // a server's first replies, whatever it's asked
+  first_replies: Map<Text, List<FakeResponse>> = Map(),
 }
 
 Servers is Peers {
@@ -68,7 +69,7 @@ Servers is Peers {
       return FakeResponse { status, headers: [("location", "/snapshot")] }
     }
 
-    if edit @upsets.get(request.peer) is some(replies) and not replies.is_empty() {
+    if edit @first_replies.get(request.peer) is some(replies) and not replies.is_empty() {
       return replies.remove(0)
     }
 
@@ -298,7 +299,7 @@ fn mislabeled(status: Int) -> FakeResponse {
 test "a 503 that's wrongly marked as gzip is tried three times" {
   with_servers(() => {
     failures = each(2, 9)
-    Peers.upsets["registry"] = List.filled(failures, mislabeled(503))
+    Peers.first_replies["registry"] = List.filled(failures, mislabeled(503))
     run = routewatch()
     if failures == 2 {
       expect says_all_is_well(run)
@@ -312,7 +313,7 @@ test "a 429 that's wrongly marked as gzip has its Retry-After waited for" {
   with_servers(() => {
     var reply = mislabeled(429)
     reply.headers.push(("retry-after", "1"))
-    Peers.upsets["collector"] = [reply]
+    Peers.first_replies["collector"] = [reply]
     expect says_all_is_well(routewatch())
     expect Peers.requests[1].at - Peers.requests[0].at >= 1s
   })
@@ -351,7 +352,7 @@ test "a call that's turned away gets its tries and its waits, whatever the bodie
 ) {
   with_servers(() => {
     server = if is_registry { "registry" } else { "collector" }
-    Peers.upsets[server] = refusals.map(refusal => refusal.reply())
+    Peers.first_replies[server] = refusals.map(refusal => refusal.reply())
     run = routewatch()
     calls = calls_to(server)
     if refusals.size < 3 {
@@ -371,8 +372,42 @@ test "a Retry-After that's too long ends the run at once, whatever the body" {
     var reply = mislabeled(each(429, 500, 502, 503, 504))
     if each(false, true) { reply.headers.clear() }
     reply.headers.push(("retry-after", "3600"))
-    Peers.upsets["registry"] = [reply]
+    Peers.first_replies["registry"] = [reply]
     expect gave_up(routewatch()) and calls_to("registry").size == 1
+  })
+}
+
+fn zipped_reply(body: Str, label: Str = "gzip") -> FakeResponse {
+  FakeResponse { headers: [("content-encoding", label)], binary_body: gzip.compress(body) }
+}
+
+test "gzip is asked for, and undone under any of its names" {
+  with_servers(() => {
+    label = each("gzip", "GZIP", "x-gzip")
+    Peers.first_replies["collector"] = listing_of([route]).map(body => zipped_reply(body, label))
+    expect says_route_is_valid(routewatch_given("registry", listing_of([own])))
+    expect Peers.requests.all(request => request.header("accept-encoding") == "gzip")
+  })
+}
+
+test "a 200 whose gzip is damaged uses up one of the same three tries" {
+  with_servers(() => {
+    Peers.first_replies["registry"] = [mislabeled(200), FakeResponse { status: 503 }]
+    if each(false, true) {
+      expect says_all_is_well(routewatch())
+    } else {
+      Peers.first_replies["registry"].push(mislabeled(200))
+      run = routewatch()
+      expect gave_up(run) and run.stderr.contains("isn't gzip") and calls_to("registry").size == 3
+    }
+  })
+}
+
+test "nonsense that came as gzip is blamed on its JSON" {
+  with_servers(() => {
+    Peers.first_replies["registry"] = [zipped_reply("busy")]
+    run = routewatch()
+    expect gave_up(run) and run.stderr.contains("JSON") and calls_to("registry").size == 1
   })
 }
 

@@ -44,3 +44,16 @@ def check(status, kind, failures):
 with concurrent.futures.ThreadPoolExecutor(20) as pool:
     cases = itertools.product([429, 500, 502, 503, 504], BODIES, [2, 3])
     list(pool.map(lambda case: check(*case), cases))
+
+# A listing that's too long once it's unzipped is refused, and isn't asked for again.
+calls = []
+
+
+def serve_too_much(connection):
+    calls.append(read_path(connection))
+    headers, body = BODIES["too long once unzipped"]
+    connection.sendall(head(200, *headers) + body)
+
+
+result = run_with("registry", serve_too_much)
+assert (result.returncode, len(calls)) == (3, 1) and "too large" in result.stderr, result
