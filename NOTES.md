@@ -28,6 +28,7 @@ None.
 15. If my members file is accepted, every network written in it as `AS` and a number, outside a
     comment, is watched.
 16. Removing an entry more often than it was listed is always a gap.
+17. A 429, 500, 502, 503 or 504 gets the same tries, whatever its body.
 
 ## Other rules
 - The servers speak the protocol that README.md gives. No credentials are sent.
@@ -73,8 +74,8 @@ None.
 - A collector's entry has `max_length`, `starts` or `expires` whatever the value is, even null. Giving
   one of them twice is malformed, as it is for `block` and `origin`.
 - A call that gets no answer, or a 429, 500, 502, 503 or 504, is tried three times in all, however
-  many calls failed before it. A `Retry-After` is waited for, unless a call's waits would come to more
-  than about three times `--timeout` (and 30 s). Then the run fails at once.
+  many calls failed before it. Its `Retry-After` is waited for, whatever its body, unless a call's waits
+  would come to more than about three times `--timeout` (and 30 s). Then the run fails at once.
 - Redirects aren't followed, and nothing is saved between runs.
 - The members file is UTF-8, or else it's unreadable. It may begin with a byte-order mark, and its lines
   end with LF or CR LF. Any Unicode white space is trimmed from a line's ends.

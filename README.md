@@ -211,6 +211,7 @@ The command:
 - That a growing feed is followed for ten more rounds and no further, and what the warning says.
 - The requests themselves: which server and path they go to, `no-cache`, the retries, that redirects
   aren't followed, and the waits between reloads.
+- Undoing gzip, and the limit of 1 GiB once it's undone.
 - That other malformed entries are refused, that authorizations aren't read as announcements, and that
   one URL can't be given for both servers.
 - Which moments are looked at, which the proofs take as given. Changes are forecast from just after now,

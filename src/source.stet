@@ -7,6 +7,7 @@ import web
 import ./listing { Gap, Listing, Page, Serial, Snapshot }
 import ./newest { Newest }
 import ./routes { Announcement, Authorization }
+import ./unzipping { Unzipping }
 
 const max_reloads = 3
 const max_extra_rounds = 10  // how often one load may set out again for a higher `latest`
@@ -29,13 +30,15 @@ pub fn Source.new(name: LogLine, url: Url, timeout: Duration) -> Source {
 
 fn Source.get<R: Json + Owned>(self, path: Url) -> R {
   call = web.Request {
-    headers: [("cache-control", "no-cache")],  // A cached snapshot would undo a reload.
-    max_body: json.max_size,                   // A larger one couldn't be parsed.
-    decompress: true,
+    headers: [
+      ("cache-control", "no-cache"),  // A cached snapshot would undo a reload.
+      ("accept-encoding", "gzip"),
+    ],
+    max_body: json.max_size,      // A larger one couldn't be parsed.
     allow_close_delimited: true,  // An object that was cut short doesn't parse.
   }
 
-  @api.request(path, call).parse_json<R>()
+  with web.Http = Unzipping {} { @api.request(path, call).parse_json<R>() }
 }
 
 fn Source.snapshot<T: Json + Key + Copy + Owned>(self, edit newest: Newest) -> Listing<T> {
