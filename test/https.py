@@ -11,7 +11,7 @@ import sys
 import time
 
 sys.dont_write_bytecode = True
-from raw_server import be_healthy, run_with, says_route_is_valid
+from raw_server import be_healthy, healthy_reply, read_path, run_with, says_route_is_valid
 
 if not shutil.which("openssl"):
     pathlib.Path(os.environ["SKIP_FILE"]).write_text("openssl is needed to make a certificate")
@@ -26,37 +26,55 @@ context = ssl.SSLContext(ssl.PROTOCOL_TLS_SERVER)
 context.load_cert_chain("certificate.pem", "key.pem")
 
 
-def run_slowly(delay, *options):
-    """Returns the result, and how long it was from each connection to the next, or to the end."""
+def run_slowly(name, stage, delay, *options):
+    """Has the server wait at this stage of each connection.
+
+    Returns the result, and how long it was from each connection to the next, or to the end.
+    """
     times = []
+
+    def wait_before(this_stage):
+        if this_stage == stage:
+            time.sleep(delay)
 
     def serve(connection):
         times.append(time.monotonic())
-        time.sleep(delay)
+        wait_before("handshake")
         with context.wrap_socket(connection, server_side=True) as secured:
+            reply = healthy_reply(read_path(secured))
+            wait_before("reply")
+            secured.sendall(reply[:-1])
+            wait_before("last byte")
+            secured.sendall(reply[-1:])
             be_healthy(secured)
 
-    result = run_with("registry", serve, *options, scheme="https")
+    result = run_with(name, serve, *options, scheme="https")
     return result, [b - a for a, b in itertools.pairwise([*times, time.monotonic()])]
 
 
-def check_waits(delay, *options):
-    result, tries = run_slowly(delay, *options)
-    assert says_route_is_valid(result) and result.stderr == "", (tries, result)
+def check_waits(name, stage, delay, *options):
+    result, tries = run_slowly(name, stage, delay, *options)
+    assert says_route_is_valid(result) and result.stderr == "", (name, stage, tries, result)
 
 
-def check_gives_up(delay, timeout):
-    result, tries = run_slowly(delay, f"--timeout={timeout}s")
-    assert (result.returncode, result.stdout) == (3, ""), (tries, result)
-    assert len(tries) == 3 and all(timeout - 1 < each < timeout + 3 for each in tries), (tries, result)
+def check_gives_up(name, stage, delay, timeout):
+    result, tries = run_slowly(name, stage, delay, f"--timeout={timeout}s")
+    case = (name, stage, tries, result)
+    assert (result.returncode, result.stdout) == (3, ""), case
+    assert len(tries) == 3 and all(timeout - 1 < each < timeout + 3 for each in tries), case
 
 
-with concurrent.futures.ThreadPoolExecutor(20) as pool:
-    checks = [
-        pool.submit(check_waits, 0),
-        pool.submit(check_gives_up, 12, timeout=2),
-        pool.submit(check_waits, 12),
-        pool.submit(check_waits, 12, "--timeout=5m"),
-    ]
+# A handshake's limit is 25 s, and the longest wait here leaves room for a busy machine.
+with concurrent.futures.ThreadPoolExecutor(50) as pool:
+    checks = []
+    for where in itertools.product(["collector", "registry"], ["handshake", "reply", "last byte"]):
+        checks += [
+            pool.submit(check_waits, *where, 0),
+            pool.submit(check_waits, *where, 12),
+            pool.submit(check_waits, *where, 12, "--timeout=5m"),
+            pool.submit(check_waits, *where, 22, "--timeout=25s"),
+            pool.submit(check_gives_up, *where, 12, timeout=2),
+            pool.submit(check_gives_up, *where, 22, timeout=12),
+        ]
     for check in checks:
         check.result()
