@@ -18,7 +18,8 @@ such as these:
 
 For your own servers, run `out/routewatch --collector URL --registry URL`. The collector lists the
 announcements. `--days N` says how far to look ahead (30 by default), and `--timeout TIME` how long
-one call may take (60s). Only `--only` may be given more than once.
+one call may take (60s). Over https, the TLS handshake can have at most 25 s of that. No option but
+`--only` may be given more than once.
 
 | Exit code | Meaning |
 |-|-|
@@ -209,8 +210,8 @@ The command:
 - That a healthy server's listing is accepted, and that a gap is mended if a reload can mend it. The
   proofs about reading would also hold of a program that always gave up.
 - That a growing feed is followed for ten more rounds and no further, and what the warning says.
-- The requests themselves: which server and path they go to, `no-cache`, the retries, that redirects
-  aren't followed, and the waits between reloads.
+- The requests themselves: which server and path they go to, `no-cache`, the retries, the time
+  limits, that redirects aren't followed, and the waits between reloads.
 - Undoing gzip, and the limit of 1 GiB once it's undone.
 - That other malformed entries are refused, that authorizations aren't read as announcements, and that
   one URL can't be given for both servers.
@@ -225,11 +226,12 @@ The command:
 - How long a report takes, on a million routes and on crowded blocks.
 - In the report's text: that each route is in one list, which figure goes in which row, and the `Only`
   line.
-- Reading the blocks from the command line, and which of the codes 1 to 4 a run exits with.
+- Reading the command line, with its blocks and any repeated option, and which of the codes 1 to 4 a run
+  exits with.
 
 The judging, the totals and the members' lines are also compared with two independent models on
 generated networks. The command runs against fake servers that fail, stall and lose changes, and over
-real sockets. No test uses https.
+real sockets, by http and https.
 
 ## What can't be checked
 A listing is only compared with what the server has said in this run. If the snapshot and every page

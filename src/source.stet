@@ -25,7 +25,10 @@ pub fn Source.new(name: LogLine, url: Url, timeout: Duration) -> Source {
   // Every call only reads, so it's safe to make again. The calls are made one at a time, and
   // losing one loses the run, so there's no budget that they all share.
   retry = web.Retry { max_attempts: 3, statuses: [429, 500, 502, 503, 504], budget: false }
-  Source { name, api: web.Client { site: web.site(url), timeout, retry } }
+
+  // Without this, a TLS handshake would get 10 s at most. With it, the client allows up to 25 s.
+  network = web.Network { connect_timeout: timeout }
+  Source { name, api: web.Client { site: web.site(url), timeout, retry, network } }
 }
 
 fn Source.get<R: Json + Owned>(self, path: Url) -> R {
