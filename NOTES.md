@@ -60,7 +60,8 @@ None.
   listing is judged as it stood at the serial that was reached.
 - A gap is a serial that's skipped, repeated or held back, a new session or one that's been replaced,
   a feed that ends before the serial that we've reached or set out for, a 410, or the removal of an
-  entry that isn't listed or is doubled, even to renew it. Adding one that's listed is not.
+  entry that isn't listed, is doubled or is removed twice in one change, even to renew it. Adding one
+  that's listed is not.
 - A change that adds the same entry twice doubles it. A reload starts afresh on what's doubled.
 - A gap in the collector's feed is treated as one in the registry's. Each reload is noted on standard
   error.
@@ -94,5 +95,5 @@ None.
   still counts as one.
 - The `Only` line drops a block that's given again, however it's spelled, but not one that lies within
   another.
-- `--help` prints the help and exits 0, even if it's given twice.
 - `--only` with `--members` is refused before the members file is read.
+- `--help` prints the help and exits 0, even if it's given twice.
