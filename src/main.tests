@@ -146,6 +146,14 @@ fn says_all_is_well(run: CommandResult) -> Bool {
 
 fn gave_up(run: CommandResult) -> Bool { run.exit_code == 3 and run.stdout.is_empty() }
 
+// Whether the run was refused before any call, with a message that has these words.
+fn was_refused(run: CommandResult, words: Str) -> Bool {
+  run.exit_code == 2
+    and run.stdout == ""
+    and run.stderr.contains(words)
+    and Peers.requests.is_empty()
+}
+
 // ## Tests
 
 test "both listings are caught up before anything is judged" {
@@ -453,21 +461,15 @@ test "a bad command line exits with 2" {
   })
 }
 
-fn refuses_repeat(run: CommandResult, option: Str) -> Bool {
-  run.exit_code == 2
-    and run.stdout == ""
-    and run.stderr.contains("{option} was given twice")
-    and Peers.requests.is_empty()
-}
-
 test "a second members file or server is refused, and doesn't replace the first" {
   with_servers(() => {
     write_file("south.txt", "AS64502 South\n")
     write_file("north.txt", "AS64501 North\n")
-    expect refuses_repeat(routewatch("--members south.txt --members north.txt"), "--members")
+    run = routewatch("--members south.txt --members north.txt")
+    expect was_refused(run, "--members was given twice")
 
     options = "--only 10.1.0.0/16 --only 10.2.0.0/16 --registry http://127.0.0.1:1/other"
-    expect refuses_repeat(routewatch(options), "--registry")
+    expect was_refused(routewatch(options), "--registry was given twice")
   })
 }
 
@@ -482,10 +484,8 @@ test "no option but --only can be given twice, even with the same value" {
       ("--members", "members.txt"),
     )
     again = "{option}{each(" ", "=")}{value}"
-    expect refuses_repeat(
-      routewatch("--days 30 --timeout 60s --members members.txt {again}"),
-      option,
-    )
+    run = routewatch("--days 30 --timeout 60s --members members.txt {again}")
+    expect was_refused(run, "{option} was given twice")
   })
 }
 
@@ -689,8 +689,7 @@ test "one server isn't asked anything in both roles, however many slashes end it
     url = "{peer_address(each("collector", "registry"))}{each("", "/data")}"
     (first, second) = (url + "/".repeat(each(0..3)), url + "/".repeat(each(0..3)))
     run = run_command("--collector {first} --registry {second}")
-    expect run.exit_code == 2 and run.stdout == "" and run.stderr.contains("same")
-    expect Peers.requests.is_empty()
+    expect was_refused(run, "same")
   })
 }
 
@@ -731,20 +730,12 @@ fn routewatch_for(members: Str, options: Str = "") -> CommandResult {
   routewatch("--members members.txt {options}")
 }
 
-fn refuses_members(run: CommandResult) -> Bool {
-  run.exit_code == 2
-    and run.stdout == ""
-    and run.stderr.contains("--members")
-    and Peers.requests.is_empty()
-}
-
 test "a members file that's unreadable or has no member is refused before any call" {
   with_servers(() => {
     write_file("latin1.txt", concat(["AS1 Universit", [0xe9]]))
     write_file("nobody.txt", "# nobody yet\n\n   \n")
-    expect refuses_members(
-      routewatch("--members {each("missing.txt", "latin1.txt", "nobody.txt", ".", "")}")
-    )
+    file = each("missing.txt", "latin1.txt", "nobody.txt", ".", "")
+    expect was_refused(routewatch("--members {file}"), "--members")
   })
 }
 
@@ -758,7 +749,7 @@ test "a bad line of the members file is named before any call" {
       ("AS4294967295 North\nAS4294967296 South\n", 2),
     )
     run = routewatch_for(members)
-    expect refuses_members(run) and run.stderr.contains("line {line} ")
+    expect was_refused(run, "--members") and run.stderr.contains("line {line} ")
   })
 }
 
@@ -772,7 +763,7 @@ test "a members file that could hide a network is refused, with nothing to upset
       ("AS64500 Backbone\n\n# both files\nAS64501 NorthAS64502 South\n", 4, "another network"),
     )
     run = routewatch_for(members)
-    expect refuses_members(run) and run.stderr.contains("line {line} ")
+    expect was_refused(run, "--members") and run.stderr.contains("line {line} ")
     expect run.stderr.contains(fault) and not run.stderr.trim_suffix("\n").has_controls()
   })
 }
@@ -1018,8 +1009,7 @@ test "a bad block, or --only with --members, is refused before any call" {
         "--only 10.1.0.0/16 --members missing.txt",
       )
     )
-    expect run.exit_code == 2 and run.stdout == "" and run.stderr.contains("--only")
-    expect Peers.requests.is_empty()
+    expect was_refused(run, "--only")
   })
 }
 
