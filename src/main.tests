@@ -461,6 +461,17 @@ test "a bad command line exits with 2" {
   })
 }
 
+test "an option that's missing, unknown or has a bad value is named before any call" {
+  with_servers(() => {
+    collector = "--collector {peer_address("collector")}"
+    expect was_refused(run_command(collector), "--registry")
+    expect was_refused(run_command("{collector} --registry ftp://127.0.0.1:1/r"), "--registry")
+    expect was_refused(routewatch("--days -1"), "--days")
+    expect was_refused(routewatch("--timeout 0s"), "--timeout")
+    expect was_refused(routewatch("--dyas 7"), "--dyas")
+  })
+}
+
 test "a second members file or server is refused, and doesn't replace the first" {
   with_servers(() => {
     write_file("south.txt", "AS64502 South\n")
@@ -747,6 +758,7 @@ test "a bad line of the members file is named before any call" {
       ("AS64501 North\nAS64502 South\n\nAS64501 North\n", 4),
       ("AS0 North\n", 1),
       ("AS4294967295 North\nAS4294967296 South\n", 2),
+      ("\u{feff}AS007 North\nAS8 South\nAS7 West\n", 3),
     )
     run = routewatch_for(members)
     expect was_refused(run, "--members") and run.stderr.contains("line {line} ")
@@ -774,6 +786,15 @@ test "a comment may mention a network, and a name may have a tab, AS or a digit"
     run = routewatch_for(
       "# AS64502 South has left\r\nAS64501\tNASA Ames\tBuilding 7\r\r\nAS64503 Atlas2 Lab #2 AS\n"
     )
+    expect gave_up(run) and run.stderr.contains("collector")
+  })
+}
+
+test "a byte-order mark, odd spaces, no days and a timeout in two units are all accepted" {
+  with_servers(() => {
+    set_peer("collector", :down)
+    members = "\u{feff}AS007 North # campus\u{a0}\n\u{3000}\nAS8 North\n"
+    run = routewatch_for(members, "--days 0 --timeout 1m30s")
     expect gave_up(run) and run.stderr.contains("collector")
   })
 }
@@ -1007,6 +1028,7 @@ test "a bad block, or --only with --members, is refused before any call" {
         "--only",
         "--members members.txt --only 10.1.0.0/16",
         "--only 10.1.0.0/16 --members missing.txt",
+        "--members missing.txt --only 10.1.0.0/16",
       )
     )
     expect was_refused(run, "--only")
