@@ -6,6 +6,9 @@ import server/scenarios {
   set_peer, set_peer_behavior, write_file,
 }
 import ./listing { Delta, Page, Snapshot }
+import ./replies {
+  change, growing_feed, listing_of, other, own, page, route, snapshot, with_fields, zero,
+}
 import ./routes { Announcement, Authorization }
 import ./samples { announced, authorized, day }
 
@@ -343,7 +346,7 @@ fn Refusal.reply(self) -> FakeResponse {
     :nothing_at_all => []
     :words => concat(["busy"])
     :not_utf8 => [0xff, 0]
-    :a_listing => concat([snapshot(0, [])])
+    :a_listing => concat([snapshot<Text>(0, [])])
     :zipped => zipped
     :zipped_in_part => copy zipped[..zipped.size - 1]
   }
@@ -502,31 +505,8 @@ test "no option but --only can be given twice, even with the same value" {
 
 // ## Doubtful listings
 
-// OWN authorizes exactly the route, and OTHER alone would make it conflict.
-const route = `{"block":"10.1.0.0/16","origin":64501}`
-const dates = `"starts":"2027-01-01T00:00:00Z","expires":"2028-01-01T00:00:00Z"`
-const own: Text = `{"block":"10.1.0.0/16","max_length":16,"origin":64501,` + dates + "\}"
-const other: Text = `{"block":"10.0.0.0/8","max_length":8,"origin":64500,` + dates + "\}"
-
-fn with_fields(entry: Str, fields: Str) -> Text { entry.replace("\}", ",{fields}\}") }
-
-fn snapshot(serial: Int, entries: [Text]) -> Text {
-  "\{\"session\":\"a\",\"serial\":{serial},\"entries\":[{entries.join(",")}]\}"
-}
-
-fn change(serial: Int, removed: Str = "", added: Str = "") -> Text {
-  "\{\"serial\":{serial},\"removed\":[{removed}],\"added\":[{added}]\}"
-}
-
-fn page(latest: Int, change_on_it: Str = "") -> Text {
-  "\{\"session\":\"a\",\"latest\":{latest},\"changes\":[{change_on_it}]\}"
-}
-
-// The replies of a server whose feed has no changes.
-fn listing_of(entries: [Text]) -> List<Text> { [snapshot(1, entries), page(1)] }
-
 // Runs the command, and expects the server to be asked for just these replies. Otherwise the
-// collector lists only the route, and the registry only OWN.
+// collector lists only `route`, and the registry only `own`.
 fn routewatch_given(server: Str, replies: [Text], options: Str = "") -> CommandResult {
   Peers.scripts["collector"] = listing_of([route])
   Peers.scripts["registry"] = listing_of([own])
@@ -545,7 +525,7 @@ const second_copy = with_fields(own, `"id":2`)
 
 const losing_a_copy: List<Text> = [
   snapshot(1, [other, first_copy, second_copy]),
-  page(2, change(2, removed: first_copy)),
+  page(2, [change(2, removed: [first_copy])]),
 ]
 
 test "a route stays valid when one of two copies of its authorization is removed" {
@@ -562,8 +542,8 @@ test "a route stays in the report when one of two peers withdraws it" {
     (first, second) = (with_fields(route, `"peer":1`), with_fields(route, `"peer":2`))
     run = routewatch_given("collector", [
       snapshot(1, [first]),
-      page(3, change(2, added: second)),
-      page(3, change(3, removed: first)),
+      page(3, [change(2, added: [second])]),
+      page(3, [change(3, removed: [first])]),
       snapshot(3, [second]),
       page(3),
     ])
@@ -580,16 +560,13 @@ test "there's no report if every load loses one of two copies" {
   })
 }
 
-// Without OWN, this authorization for AS 0 makes the route conflict.
-const zero: Text = `{"block":"10.0.0.0/8","max_length":8,"origin":0,` + dates + "\}"
-
-fn removing_own_twice(added: Str = "") -> List<Text> {
-  [snapshot(1, [own, zero]), page(2, change(2, removed: "{own},{own}", added))]
+fn removing_own_twice(added: [Text] = []) -> List<Text> {
+  [snapshot(1, [own, zero]), page(2, [change(2, removed: [own, own], added)])]
 }
 
 test "a change that removes an authorization twice is a gap, even if it adds it back" {
   with_servers(() => {
-    gap = removing_own_twice(added: each("", own))
+    gap = removing_own_twice(added: if each(false, true) { [own] } else { [] })
     run = routewatch_given("registry", gap + [snapshot(2, [own, zero]), page(2)])
     expect says_route_is_valid(run)
     expect run.stderr
@@ -607,11 +584,11 @@ test "there's no report if every load meets such a change" {
 test "a conflicting route isn't dropped by a change that withdraws it for two peers" {
   with_servers(() => {
     south = `{"block":"10.2.0.0/16","origin":64502}`
-    removed = with_fields(south, `"peer":1`) + "," + with_fields(south, `"peer":2`)
+    removed = [with_fields(south, `"peer":1`), with_fields(south, `"peer":2`)]
     Peers.scripts["registry"] = listing_of([own, zero])
     Peers.scripts["collector"] = [
       snapshot(1, [route, south]),
-      page(2, change(2, removed)),
+      page(2, [change(2, removed)]),
       snapshot(2, [route, south]),
       page(2),
     ]
@@ -633,9 +610,9 @@ test "a change that only a later page mentions is read" {
   with_servers(() => {
     run = routewatch_given("registry", [
       snapshot(1, [other]),
-      page(3, change(2)),
-      page(4, change(3)),
-      page(4, change(4, added: own)),
+      page(3, [change(2)]),
+      page(4, [change(3)]),
+      page(4, [change(4, added: [own])]),
     ])
     expect says_route_is_valid(run) and run.stderr == ""
     expect run.stdout.contains("registry serial 4)")
@@ -644,11 +621,8 @@ test "a change that only a later page mentions is read" {
 
 test "a feed that's still ahead after ten more rounds gives a report and a warning" {
   with_servers(() => {
-    (server, entry) = each(("collector", "{route}"), ("registry", "{own}"))
-    var replies: List<Text> = [snapshot(1, [entry])]
-    for after in 1..13 { replies.push(page(after + 2, change(after + 1))) }
-
-    run = routewatch_given(server, replies)
+    (server, entry) = each(("collector", route), ("registry", own))
+    run = routewatch_given(server, [snapshot(1, [entry])] + growing_feed())
     expect says_route_is_valid(run) and run.stdout.contains("{server} serial 13")
     expect run.stderr == "the {server} was read to serial 13, but its feed has reached 14\n"
   })
@@ -656,8 +630,8 @@ test "a feed that's still ahead after ten more rounds gives a report and a warni
 
 test "an empty listing gives an error, with no report and no reload" {
   with_servers(() => {
-    (server, entry) = each(("collector", "{route}"), ("registry", "{own}"))
-    emptied: List<Text> = [snapshot(1, [entry]), page(2, change(2, removed: entry))]
+    (server, entry) = each(("collector", route), ("registry", own))
+    emptied: List<Text> = [snapshot(1, [entry]), page(2, [change(2, removed: [entry])])]
     expect routewatch_given(server, each(listing_of([]), emptied))
       == CommandResult { exit_code: 3, stderr: "routewatch: the {server}'s listing is empty\n" }
   })
@@ -665,16 +639,15 @@ test "an empty listing gives an error, with no report and no reload" {
 
 test "an empty snapshot is fine if the feed adds to it" {
   with_servers(() => {
-    (server, entry) = each(("collector", "{route}"), ("registry", "{own}"))
-    run = routewatch_given(server, [snapshot(1, []), page(2, change(2, added: entry))])
+    (server, entry) = each(("collector", route), ("registry", own))
+    run = routewatch_given(server, [snapshot<Text>(1, []), page(2, [change(2, added: [entry])])])
     expect says_route_is_valid(run) and run.stderr == ""
   })
 }
 
 test "a listing that's empty when its rounds run out gives no report either" {
   with_servers(() => {
-    growing = List.filled_by(12, i => page(i + 3, change(i + 2)))
-    run = routewatch_given(each("collector", "registry"), [snapshot(1, [])] + growing)
+    run = routewatch_given(each("collector", "registry"), [snapshot<Text>(1, [])] + growing_feed())
     expect gave_up(run) and run.stderr.contains("listing is empty")
   })
 }
@@ -718,8 +691,8 @@ test "a collector that gives an authorization anywhere is refused" {
     replies: List<Text> = each(
       [snapshot(1, [own])],
       [snapshot(1, [route, other])],
-      [snapshot(1, [route]), page(2, change(2, added: own))],
-      [snapshot(1, [route]), page(2, change(2, removed: own))],
+      [snapshot(1, [route]), page(2, [change(2, added: [own])])],
+      [snapshot(1, [route]), page(2, [change(2, removed: [own])])],
     )
     run = routewatch_given("collector", replies)
     expect gave_up(run) and run.stderr.starts_with("routewatch: can't read the collector")
@@ -856,8 +829,11 @@ test "a member is told of what happens up to the period's last moment" {
 test "a feed that's still ahead keeps its warning, and doesn't alter the members' exit code" {
   with_servers(() => {
     write_file("members.txt", "AS64501 North")
-    growing = List.filled_by(12, i => page(i + 3, change(i + 2)))
-    run = routewatch_given("registry", [snapshot(1, [own])] + growing, "--members members.txt")
+    run = routewatch_given(
+      "registry",
+      [snapshot(1, [own])] + growing_feed(),
+      "--members members.txt",
+    )
     expect run.exit_code == 0 and run.stdout.contains("North: ok")
     expect run.stderr == "the registry was read to serial 13, but its feed has reached 14\n"
   })

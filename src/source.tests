@@ -1,11 +1,10 @@
-fn snapshot(serial: Serial, entries: [Int], session: Str = "a") -> Text {
-  json.encode(Snapshot<Int> { session, serial, entries })
-}
+import ./replies { change, listing_of, page, snapshot }
 
-// Each change adds its own serial to the listing.
-fn page(latest: Serial, serials: [Serial], session: Str = "a") -> Text {
-  changes = serials.map(serial => listing.Delta<Int> { serial, removed: [], added: [serial] })
-  json.encode(Page<Int> { session, latest, changes })
+fn written(entries: [Int]) -> List<Text> { entries.map(entry => "{entry}") }
+
+// Returns changes that each add their own serial to the listing.
+fn adding(serials: [Int]) -> List<Text> {
+  serials.map(serial => change(serial, added: written([serial])))
 }
 
 // Reads from a server that gives these replies in turn, and expects all of them to be asked for.
@@ -28,7 +27,8 @@ fn read_from<T: Json + Key + Copy + Owned + Shown>(replies: [Text]) -> Text {
 }
 
 test "the feed is read a page at a time" {
-  expect read_from<Int>([snapshot(1, [1]), page(4, [2, 3]), page(4, [4])]) == "[1, 2, 3, 4]"
+  expect read_from<Int>([snapshot(1, [1]), page(4, adding([2, 3])), page(4, adding([4]))])
+    == "[1, 2, 3, 4]"
 }
 
 type Entry = Int where 0 <= it < 5
@@ -52,7 +52,7 @@ test "the copy ends up as the server's listing, whatever it doubles and however 
   versions: List<Version>,
 ) {
   var listed = first.map(entry => Int(entry))
-  var replies: List<Text> = [snapshot(0, listed)], changes = List<listing.Delta<Int>>()
+  var replies: List<Text> = [snapshot(0, listed)], changes = List<Text>()
   var snapshot_serial = 0, reloads = 0, is_in_doubt = false
   for at, version in versions {
     next = version.entries.map(entry => Int(entry))
@@ -60,11 +60,11 @@ test "the copy ends up as the server's listing, whatever it doubles and however 
     removed = without(listed, kept)
     if removed.any(gone => listed.count(entry => entry == gone) > 1) { is_in_doubt = true }
 
-    changes.push(listing.Delta { serial: at + 1, removed, added: without(next, kept) })
+    changes.push(change(at + 1, written(removed), written(without(next, kept))))
     listed = next
     if not version.ends_page and at + 1 < versions.size { continue }
 
-    replies.push(json.encode(Page<Int> { session: "a", latest: versions.size, changes }))
+    replies.push(page(versions.size, changes))
     changes.clear()
     if not is_in_doubt { continue }
     if reloads == 3 {
@@ -78,7 +78,7 @@ test "the copy ends up as the server's listing, whatever it doubles and however 
     is_in_doubt = false
   }
 
-  if snapshot_serial == versions.size { replies.push(page(versions.size, [])) }
+  if snapshot_serial == versions.size { replies.push(page(versions.size)) }
 
   outcome = read_from<Int>(replies)
   if listed.is_empty() {
@@ -89,18 +89,24 @@ test "the copy ends up as the server's listing, whatever it doubles and however 
 }
 
 test "a feed is read on to the highest latest, even if the last page gave a lower one" {
-  replies = [snapshot(1, [1]), page(4, [2]), page(6, [3]), page(4, [4]), page(6, [5, 6])]
+  replies = [
+    snapshot(1, [1]),
+    page(4, adding([2])),
+    page(6, adding([3])),
+    page(4, adding([4])),
+    page(6, adding([5, 6])),
+  ]
   expect read_from<Int>(replies) == "[1, 2, 3, 4, 5, 6]"
 }
 
 test "a feed that then stays behind that latest has a gap" {
-  first: List<Text> = [snapshot(1, [1]), page(3, [2]), page(5, [3]), page(3, [])]
-  expect read_from<Int>(first + [snapshot(5, [5]), page(5, [])]) == "[5]"
+  first: List<Text> = [snapshot(1, [1]), page(3, adding([2])), page(5, adding([3])), page(3)]
+  expect read_from<Int>(first + [snapshot(5, [5]), page(5)]) == "[5]"
 }
 
 test "a reload has ten more rounds of its own" {
-  first = [snapshot(1, [1])] + List.filled_by(11, i => page(i + 3, [i + 2])) + ["410"]
-  second = [snapshot(20, [20])] + List.filled_by(12, i => page(i + 22, [i + 21]))
+  first = [snapshot(1, [1])] + List.filled_by(11, i => page(i + 3, adding([i + 2]))) + ["410"]
+  second = [snapshot(20, [20])] + List.filled_by(12, i => page(i + 22, adding([i + 21])))
   expect read_from<Int>(first + second).ends_with("31, 32]")
 }
 
@@ -115,17 +121,17 @@ test "a growing feed is caught up with, or there's a warning after ten more roun
   usual: Pace,
 ) {
   var serial = 1, highest = 1 + first_lead
-  var pages: List<Text> = [page(highest, [1])]
+  var pages: List<Text> = [page(highest, adding([1]))]
   for _ in 0..=10 {
     goal = highest
     while serial < goal {
       pace = paces.get(pages.size - 1) else usual
-      serials = List.filled_by(1 + pace.extra, i => Serial(serial + 1 + i))
+      serials = List.filled_by(1 + pace.extra, i => serial + 1 + i)
       serial += serials.size
 
       // A page may say less than the one before it, but less than the goal would be a gap.
       latest = max(serial + pace.lead, goal)
-      pages.push(page(latest, serials))
+      pages.push(page(latest, adding(serials)))
       highest = max(highest, latest)
     }
   }
@@ -140,12 +146,18 @@ test "a growing feed is caught up with, or there's a warning after ten more roun
 test "after a gap, nothing is kept from before the reload" {
   session = each("a", "b")
   gap: Text = if session == "b" {
-    page(5, [3], session)
+    page(5, adding([3]), session)
   } else {
-    each(page(5, [4, 5]), page(5, []), page(2, []), "410")
+    each(page(5, adding([4, 5])), page(5), page(2), "410")
   }
 
-  replies = [snapshot(1, [99]), page(5, [2]), gap, snapshot(4, [4], session), page(5, [5], session)]
+  replies = [
+    snapshot(1, [99]),
+    page(5, adding([2])),
+    gap,
+    snapshot(4, [4], session),
+    page(5, adding([5]), session),
+  ]
   expect read_from<Int>(replies) == "[4, 5]"
 }
 
@@ -155,22 +167,23 @@ test "a new session may start again from a lower serial" {
 }
 
 test "a reload that's behind what the feed has already mentioned isn't trusted" {
-  stale: List<Text> = [snapshot(1, [1]), page(1, [])]
-  replies = [snapshot(1, [1]), page(3, [3])] + stale + [snapshot(3, [3]), page(3, [])]
+  stale: List<Text> = [snapshot(1, [1]), page(1)]
+  replies = [snapshot(1, [1]), page(3, adding([3]))] + stale + [snapshot(3, [3]), page(3)]
   expect read_from<Int>(replies) == "[3]"
 }
 
 test "the listing that showed a gap isn't trusted when a reload gives it again" {
-  (gap, session) = each(("410", "a"), ("{page(1, [3])}", "a"), ("{page(1, [], "b")}", "b"))
+  (gap, session) = each(("410", "a"), ("{page(1, adding([3]))}", "a"), ("{page(1, [], "b")}", "b"))
   first: List<Text> = [snapshot(1, [1]), gap]
-  stale: List<Text> = [snapshot(1, [1]), page(1, [])]
+  stale: List<Text> = [snapshot(1, [1]), page(1)]
   fresh: List<Text> = [snapshot(3, [3], session), page(3, [], session)]
   expect read_from<Int>(first + stale + fresh) == "[3]"
   expect read_from<Int>(first + stale + stale + stale).contains("still has a gap after 3 reloads")
 }
 
 test "after a 410, one more change is enough" {
-  expect read_from<Int>([snapshot(1, [1]), "410", snapshot(1, [1]), page(2, [2])]) == "[1, 2]"
+  expect read_from<Int>([snapshot(1, [1]), "410", snapshot(1, [1]), page(2, adding([2]))])
+    == "[1, 2]"
 }
 
 test "a 410 for the largest serial is nonsense, since no change can follow it" {
@@ -182,7 +195,7 @@ test "a session that's been replaced isn't trusted again, however far it goes" {
     snapshot(1, [1]),
     page(1, [], "b"),
     snapshot(8, [8]),
-    page(9, [9]),
+    page(9, adding([9])),
     snapshot(1, [2], "b"),
     page(1, [], "b"),
   ]
@@ -190,30 +203,29 @@ test "a session that's been replaced isn't trusted again, however far it goes" {
 }
 
 test "a reload has to reach a serial that only a later page mentioned" {
-  first: List<Text> = [snapshot(1, [1]), page(3, [2]), page(5, [])]
-  expect read_from<Int>(first + [snapshot(4, [4]), page(4, []), snapshot(5, [5]), page(5, [])])
-    == "[5]"
+  first: List<Text> = [snapshot(1, [1]), page(3, adding([2])), page(5)]
+  expect read_from<Int>(first + [snapshot(4, [4]), page(4), snapshot(5, [5]), page(5)]) == "[5]"
 }
 
 test "a reload has to reach a serial that only a snapshot mentioned" {
-  first: List<Text> = [snapshot(5, [5]), page(4, [])]
-  expect read_from<Int>(first + [snapshot(4, [4]), page(4, []), snapshot(4, [4]), page(5, [5])])
+  first: List<Text> = [snapshot(5, [5]), page(4)]
+  expect read_from<Int>(first + [snapshot(4, [4]), page(4), snapshot(4, [4]), page(5, adding([5]))])
     == "[4, 5]"
 }
 
 test "a gap that outlasts three reloads is an error" {
-  attempt: List<Text> = [snapshot(1, [1]), page(3, [3])]
+  attempt: List<Text> = [snapshot(1, [1]), page(3, adding([3]))]
   expect read_from<Int>(attempt + attempt + attempt + attempt)
     == "the registry still has a gap after 3 reloads: the change after serial 1 is missing"
 }
 
 test "a call that fails is tried three times" {
-  expect read_from<Int>(["503", "500", snapshot(1, [1]), page(1, [])]) == "[1]"
+  expect read_from<Int>(["503", "500", snapshot(1, [1]), page(1)]) == "[1]"
   expect read_from<Int>([snapshot(1, [1]), "503", "503", "503"]).starts_with("can't read")
 }
 
 test "only a status that may pass is tried again" {
-  expect read_from<Int>([each("429", "500", "502", "503", "504"), snapshot(1, [1]), page(1, [])])
+  expect read_from<Int>([each("429", "500", "502", "503", "504"), snapshot(1, [1]), page(1)])
     == "[1]"
   expect read_from<Int>([each("400", "403", "410", "501")]).starts_with("can't read")
 }
@@ -237,29 +249,26 @@ test "one malformed entry spoils the listing, since skipping it could change a v
     (":1,", ":4294967296,"),
     ("2028-01-01", "2028-02-30"),
   )
-  before = `{"session":"a","serial":1,"entries":[`
-  expect read_from<Authorization>(["{before}{good_entry}]\}", page(1, [])]).starts_with("[")
-  expect read_from<Authorization>(["{before}{good_entry.replace(good, bad)}]\}"])
+  expect read_from<Authorization>(listing_of([good_entry])).starts_with("[")
+  expect read_from<Authorization>([snapshot(1, [good_entry.replace(good, bad)])])
     .starts_with("can't read")
 }
 
-fn announcing(block: Str) -> Text {
-  `{"session":"a","serial":1,"entries":[{"origin":1,"block":` + json.quote(block) + "\}]\}"
-}
+fn route_for(block: Str) -> Text { `{"origin":1,"block":` + json.quote(block) + "\}" }
+
+fn announcing(block: Str) -> Text { snapshot(1, [route_for(block)]) }
 
 test "a block has to give its length, even if it's a single address" {
   (address, length) = each(("10.0.0.0", 32), ("2001:db8::", 128))
-  expect read_from<Announcement>([announcing("{address}/{length}"), page(1, [])])
+  expect read_from<Announcement>([announcing("{address}/{length}"), page(1)])
     .contains("{address}/{length}")
   expect read_from<Announcement>([announcing("{address}{each("", "/")}")])
     .contains("must be an address and a prefix length")
 }
 
 test "a change can't leave out a block's length either" {
-  entry = `[{"block":"10.0.0.0","origin":1}]`
-  (removed, added) = each((entry, "[]"), ("[]", entry))
-  change = `{"serial":2,"removed":` + removed + `,"added":` + added + "\}"
-  feed = `{"session":"a","latest":2,"changes":[` + change + "]\}"
+  entry = route_for("10.0.0.0")
+  feed = page(2, [each(change(2, removed: [entry]), change(2, added: [entry]))])
   expect read_from<Announcement>([announcing("10.0.0.0/32"), feed]).starts_with("can't read")
 }
 
@@ -274,21 +283,17 @@ test "a collector's entry is refused exactly when it has all of an authorization
     if value != "" { fields.insert(1, "\"{name}\":{value}") }
   }
 
-  entry = "\{{fields.join(",")}\}"
-  listed = `{"session":"a","serial":1,"entries":[` + entry + "]\}"
+  listed = snapshot(1, ["\{{fields.join(",")}\}"])
   if fields.size == 5 {
     expect read_from<Announcement>([listed]).contains("looks like an authorization")
   } else {
-    expect read_from<Announcement>([listed, page(1, [])])
-      == read_from<Announcement>([announcing("10.0.0.0/16"), page(1, [])])
+    expect read_from<Announcement>([listed, page(1)])
+      == read_from<Announcement>([announcing("10.0.0.0/16"), page(1)])
   }
 }
 
 test "two spellings of a block are one entry" {
-  listed = `{"session":"a","serial":1,"entries":[{"block":"2001:DB8:0::/32","origin":1}]}`
-  withdrawal = `{"serial":2,"removed":[{"block":"2001:db8::/32","origin":1}],"added":[]}`
-  expect read_from<Announcement>([
-    listed,
-    `{"session":"a","latest":2,"changes":[` + withdrawal + "]\}",
-  ]) == "the registry's listing is empty"
+  withdrawal = page(2, [change(2, removed: [route_for("2001:db8::/32")])])
+  expect read_from<Announcement>([announcing("2001:DB8:0::/32"), withdrawal])
+    == "the registry's listing is empty"
 }
