@@ -55,11 +55,9 @@ shared type Servers {
   collector: FakeListing<Announcement>,
   registry: FakeListing<Authorization>,
   requests: List<PeerRequest> = [],
-  redirect: Int? = none,  // the status that sends the next request back to the same place
-  hiccups: List<Int> = [],  // the status for each of the next requests, or 200 to answer it
-  scripts: Map<Text, List<Text>> = Map(),  // a server's replies in turn, in place of its listing
-  // a server's first replies, whatever it's asked
-  first_replies: Map<Text, List<FakeResponse>> = Map(),
+  // Each server gives these replies first, whatever it's asked. For a none, and once they've run
+  // out, it answers from its listing.
+  planned: Map<Text, List<FakeResponse?>> = Map(),
 }
 
 Servers is Peers {
@@ -68,21 +66,11 @@ Servers is Peers {
     expect request.header("cache-control") == "no-cache"
 
     @requests.push(request)
-    if @redirect.take() is some(status) {
-      return FakeResponse { status, headers: [("location", "/snapshot")] }
+    if edit @planned.get(request.peer) is some(replies) and not replies.is_empty() {
+      if replies.remove(0) is some(reply) { return reply }
     }
 
-    if edit @first_replies.get(request.peer) is some(replies) and not replies.is_empty() {
-      return replies.remove(0)
-    }
-
-    status = if @hiccups.is_empty() { 200 } else { @hiccups.remove(0) }
-    if status != 200 { return FakeResponse { status } }
-
-    if edit @scripts.get(request.peer) is some(replies) {
-      expect not replies.is_empty()
-      FakeResponse { body: replies.remove(0) }
-    } else if request.peer == "collector" {
+    if request.peer == "collector" {
       @collector.respond(request)
     } else {
       @registry.respond(request)
@@ -108,6 +96,23 @@ with Peers = Servers {
     ],
   },
 }
+
+// Adds to the replies that the server gives in place of its listing's.
+fn plan(server: Str, replies: [FakeResponse]) {
+  for reply in replies { Peers.planned.get_or_insert(server, []).push(reply) }
+}
+
+fn plan_bodies(server: Str, bodies: [Text]) {
+  plan(server, bodies.map(body => FakeResponse { body }))
+}
+
+// Has the server turn a call away with each of these statuses, and then answer it from its listing.
+fn plan_hiccups(server: Str, statuses: [Int]) {
+  plan(server, statuses.map(status => FakeResponse { status }))
+  Peers.planned.get_or_insert(server, []).push(none)
+}
+
+fn calls_to(server: Str) -> List<PeerRequest> { Peers.requests.filter(it => it.peer == server) }
 
 fn with_servers(scene: fn()) {
   for name in ["collector", "registry"] { _ = peer_address(name) }  // This creates the server.
@@ -264,7 +269,7 @@ fn lengthen_feed(latest: Int) {
 test "a long feed is read from a server that turns every other call away" {
   with_servers(() => {
     lengthen_feed(400)
-    for _ in 0..400 { Peers.hiccups += [429, 200] }
+    for _ in 0..400 { plan_hiccups("collector", [429]) }
     run = routewatch()
     expect run.stderr == "" and run.exit_code == 0
   })
@@ -291,7 +296,7 @@ test "every call gets its three tries, however many went before it" (
     set_peer("collector", :slow(300ms))
     for call in 0..60 {
       hiccups: List<Hiccup> = if pattern.get(call) is some(drawn) { drawn } else { [first] }
-      Peers.hiccups += hiccups.map(hiccup => hiccup.status) + [200]
+      plan_hiccups("collector", hiccups.map(hiccup => hiccup.status))
     }
 
     run = routewatch()
@@ -299,8 +304,6 @@ test "every call gets its three tries, however many went before it" (
     expect run.stdout.ends_with(all_is_well.replace("collector serial 2", "collector serial 60"))
   })
 }
-
-fn calls_to(server: Str) -> List<PeerRequest> { Peers.requests.filter(it => it.peer == server) }
 
 // A reply that says it's gzip, and isn't.
 fn mislabeled(status: Int) -> FakeResponse {
@@ -310,7 +313,7 @@ fn mislabeled(status: Int) -> FakeResponse {
 test "a 503 that's wrongly marked as gzip is tried three times" {
   with_servers(() => {
     failures = each(2, 9)
-    Peers.first_replies["registry"] = List.filled(failures, mislabeled(503))
+    plan("registry", List.filled(failures, mislabeled(503)))
     run = routewatch()
     if failures == 2 {
       expect says_all_is_well(run)
@@ -324,7 +327,7 @@ test "a 429 that's wrongly marked as gzip has its Retry-After waited for" {
   with_servers(() => {
     var reply = mislabeled(429)
     reply.headers.push(("retry-after", "1"))
-    Peers.first_replies["collector"] = [reply]
+    plan("collector", [reply])
     expect says_all_is_well(routewatch())
     expect Peers.requests[1].at - Peers.requests[0].at >= 1s
   })
@@ -363,7 +366,7 @@ test "a call that's turned away gets its tries and its waits, whatever the bodie
 ) {
   with_servers(() => {
     server = if is_registry { "registry" } else { "collector" }
-    Peers.first_replies[server] = refusals.map(refusal => refusal.reply())
+    plan(server, refusals.map(refusal => refusal.reply()))
     run = routewatch()
     calls = calls_to(server)
     if refusals.size < 3 {
@@ -383,7 +386,7 @@ test "a Retry-After that's too long ends the run at once, whatever the body" {
     var reply = mislabeled(each(429, 500, 502, 503, 504))
     if each(false, true) { reply.headers.clear() }
     reply.headers.push(("retry-after", "3600"))
-    Peers.first_replies["registry"] = [reply]
+    plan("registry", [reply])
     expect gave_up(routewatch()) and calls_to("registry").size == 1
   })
 }
@@ -395,19 +398,20 @@ fn zipped_reply(body: Str, label: Str = "gzip") -> FakeResponse {
 test "gzip is asked for, and undone under any of its names" {
   with_servers(() => {
     label = each("gzip", "GZIP", "x-gzip")
-    Peers.first_replies["collector"] = listing_of([route]).map(body => zipped_reply(body, label))
-    expect says_route_is_valid(routewatch_given("registry", listing_of([own])))
+    plan("collector", listing_of([route]).map(body => zipped_reply(body, label)))
+    plan_bodies("registry", listing_of([own]))
+    expect says_route_is_valid(routewatch()) and Peers.requests.size == 4
     expect Peers.requests.all(request => request.header("accept-encoding") == "gzip")
   })
 }
 
 test "a 200 whose gzip is damaged uses up one of the same three tries" {
   with_servers(() => {
-    Peers.first_replies["registry"] = [mislabeled(200), FakeResponse { status: 503 }]
+    plan("registry", [mislabeled(200), FakeResponse { status: 503 }])
     if each(false, true) {
       expect says_all_is_well(routewatch())
     } else {
-      Peers.first_replies["registry"].push(mislabeled(200))
+      plan("registry", [mislabeled(200)])
       run = routewatch()
       expect gave_up(run) and run.stderr.contains("isn't gzip") and calls_to("registry").size == 3
     }
@@ -416,7 +420,7 @@ test "a 200 whose gzip is damaged uses up one of the same three tries" {
 
 test "nonsense that came as gzip is blamed on its JSON" {
   with_servers(() => {
-    Peers.first_replies["registry"] = [zipped_reply("busy")]
+    plan("registry", [zipped_reply("busy")])
     run = routewatch()
     expect gave_up(run) and run.stderr.contains("JSON") and calls_to("registry").size == 1
   })
@@ -424,7 +428,8 @@ test "nonsense that came as gzip is blamed on its JSON" {
 
 test "a redirect isn't followed" {
   with_servers(() => {
-    Peers.redirect = each(301, 302, 307, 308)
+    status = each(301, 302, 307, 308)
+    plan("collector", [FakeResponse { status, headers: [("location", "/snapshot")] }])
     expect gave_up(routewatch())
     expect Peers.requests.size == 1
   })
@@ -505,14 +510,20 @@ test "no option but --only can be given twice, even with the same value" {
 
 // ## Doubtful listings
 
-// Runs the command, and expects the server to be asked for just these replies. Otherwise the
-// collector lists only `route`, and the registry only `own`.
+// Runs the command, and expects the server to be asked for just these replies. The other server
+// lists only `route` if it's the collector, and only `own` if it's the registry.
 fn routewatch_given(server: Str, replies: [Text], options: Str = "") -> CommandResult {
-  Peers.scripts["collector"] = listing_of([route])
-  Peers.scripts["registry"] = listing_of([own])
-  Peers.scripts[server] = replies
+  (other_server, entry) = if server == "collector" {
+    ("registry", own)
+  } else {
+    ("collector", route)
+  }
+
+  usual = listing_of([entry])
+  plan_bodies(server, replies)
+  plan_bodies(other_server, usual)
   run = routewatch(options)
-  expect Peers.scripts[server] == []
+  expect calls_to(server).size == replies.size and calls_to(other_server).size <= usual.size
   run
 }
 
@@ -585,14 +596,15 @@ test "a conflicting route isn't dropped by a change that withdraws it for two pe
   with_servers(() => {
     south = `{"block":"10.2.0.0/16","origin":64502}`
     removed = [with_fields(south, `"peer":1`), with_fields(south, `"peer":2`)]
-    Peers.scripts["registry"] = listing_of([own, zero])
-    Peers.scripts["collector"] = [
+    plan_bodies("registry", listing_of([own, zero]))
+    plan_bodies("collector", [
       snapshot(1, [route, south]),
       page(2, [change(2, removed)]),
       snapshot(2, [route, south]),
       page(2),
-    ]
+    ])
     run = routewatch()
+    expect calls_to("collector").size == 4 and calls_to("registry").size == 2
     expect run.exit_code == 1 and run.stdout.contains("Conflicting:\n  10.2.0.0/16  AS64502")
     expect run.stderr
       == "reloading the collector, since change 2 removes an entry that isn't listed\n"
