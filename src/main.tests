@@ -1,168 +1,26 @@
 // These tests run the real main against two fake servers, on a simulated network and clock.
 import gzip
-import json { Json }
 import server/scenarios {
-  Behavior, CommandResult, FakeResponse, PeerRequest, Peers, checkpoint, peer_address, run_command,
-  set_peer, set_peer_behavior, write_file,
+  CommandResult, FakeResponse, Peers, peer_address, run_command, set_peer, write_file,
 }
-import ./listing { Delta, Page, Snapshot }
+import ./listing { Delta }
 import ./replies {
   change, growing_feed, listing_of, other, own, page, route, snapshot, with_fields, zero,
 }
-import ./routes { Announcement, Authorization }
+import ./routes { Authorization }
 import ./samples { announced, authorized, day }
-
-with scenarios
-
-// ## The fake servers
-
-// The snapshot is at serial 0, and the feed gives one change at a time. It can't give the change
-// `lost`, and once a reader has run into that, the server publishes a snapshot that includes it.
-type FakeListing<T> {
-  first: List<T>,
-  changes: List<Delta<T>>,
-  lost: Int? = none,
-  republishes: Bool = true,
-  snapshot_serial: Int = 0,
+import ./scenes/runs {
+  all_is_well, gave_up, routewatch, routewatch_for, routewatch_given, says_all_is_well,
+  says_route_is_valid, was_refused,
 }
+import ./scenes/servers { calls_to, healthy_servers, plan, plan_bodies, plan_hiccups }
 
-fn FakeListing.respond<T: Json + Copy + Owned + Equal>(
-  edit self,
-  request: PeerRequest,
-) -> FakeResponse {
-  if request.route is ["GET", "snapshot"] {
-    var entries = copy @first
-    for change in @changes[..@snapshot_serial] {
-      entries.retain(entry => not change.removed.has(entry))
-      entries.extend(change.added)
-    }
+with scenarios, Peers = healthy_servers()
 
-    return FakeResponse {
-      body: json.encode(Snapshot { session: "a", serial: @snapshot_serial, entries }),
-    }
-  }
-
-  expect request.route is ["GET", "changes"]
-  after = request.query["after"].to_int() else panic("the serial isn't a number")
-  if @lost == after + 1 and @republishes { @snapshot_serial = after + 1 }
-
-  var changes = @changes.filter(change => change.serial > after and @lost != change.serial)
-  changes.truncate(1)
-  FakeResponse { body: json.encode(Page { session: "a", latest: @changes.size, changes }) }
-}
-
-shared type Servers {
-  collector: FakeListing<Announcement>,
-  registry: FakeListing<Authorization>,
-  requests: List<PeerRequest> = [],
-  // Each server gives these replies first, whatever it's asked. For a none, and once they've run
-  // out, it answers from its listing.
-  planned: Map<Text, List<FakeResponse?>> = Map(),
-}
-
-Servers is Peers {
-  fn respond(edit self, request: PeerRequest) -> FakeResponse {
-    // A cache between us and the server could answer a reload with the listing that had the gap.
-    expect request.header("cache-control") == "no-cache"
-
-    @requests.push(request)
-    if edit @planned.get(request.peer) is some(replies) and not replies.is_empty() {
-      if replies.remove(0) is some(reply) { return reply }
-    }
-
-    if request.peer == "collector" {
-      @collector.respond(request)
-    } else {
-      @registry.respond(request)
-    }
-  }
-}
-
-// Both routes end up valid until day 100. A reader that missed a change would find a conflict.
-with Peers = Servers {
-  collector: FakeListing {
-    first: [announced("10.1.0.0/16", 1), announced("10.1.9.0/24", 9)],
-    changes: [
-      Delta { serial: 1, removed: [], added: [announced("10.1.2.0/24", 2)] },
-      Delta { serial: 2, removed: [announced("10.1.9.0/24", 9)], added: [] },
-    ],
-  },
-  registry: FakeListing {
-    first: [authorized("10.1.0.0/16", 16, 7)],
-    changes: [
-      Delta { serial: 1, removed: [], added: [authorized("10.1.2.0/24", 24, 2)] },
-      Delta { serial: 2, removed: [], added: [authorized("10.1.0.0/16", 16, 1)] },
-      Delta { serial: 3, removed: [authorized("10.1.0.0/16", 16, 7)], added: [] },
-    ],
-  },
-}
-
-// Adds to the replies that the server gives in place of its listing's.
-fn plan(server: Str, replies: [FakeResponse]) {
-  for reply in replies { Peers.planned.get_or_insert(server, []).push(reply) }
-}
-
-fn plan_bodies(server: Str, bodies: [Text]) {
-  plan(server, bodies.map(body => FakeResponse { body }))
-}
-
-// Has the server turn a call away with each of these statuses, and then answer it from its listing.
-fn plan_hiccups(server: Str, statuses: [Int]) {
-  plan(server, statuses.map(status => FakeResponse { status }))
-  Peers.planned.get_or_insert(server, []).push(none)
-}
-
-fn calls_to(server: Str) -> List<PeerRequest> { Peers.requests.filter(it => it.peer == server) }
-
-fn with_servers(scene: fn()) {
+pub fn with_servers(scene: fn()) {
   for name in ["collector", "registry"] { _ = peer_address(name) }  // This creates the server.
   scenarios.run(main, autostart: false, scene)
 }
-
-fn routewatch(options: Str = "") -> CommandResult {
-  run_command(
-    "--collector {peer_address("collector")} --registry {peer_address("registry")} {options}"
-  )
-}
-
-const all_is_well = """
-  (collector serial 2, registry serial 3)
-
-  Conflicting: none
-
-  Uncovered: none
-
-  Valid:
-    10.1.0.0/16  AS1  valid
-    10.1.2.0/24  AS2  valid
-
-  Changes within 30 days: none
-
-  Totals                                   Routes  IPv4 addresses  IPv6 addresses
-  Announced                                     2          65,536               0
-  Valid                                         2          65,536               0
-  Conflicting                                   0               0               0
-  Uncovered                                     0               0               0
-  With no valid route now                                       0               0
-  Losing every valid route within 30 days                       0               0
-
-  """
-
-fn says_all_is_well(run: CommandResult) -> Bool {
-  run.exit_code == 0 and run.stdout.ends_with(all_is_well)
-}
-
-fn gave_up(run: CommandResult) -> Bool { run.exit_code == 3 and run.stdout.is_empty() }
-
-// Whether the run was refused before any call, with a message that has these words.
-fn was_refused(run: CommandResult, words: Str) -> Bool {
-  run.exit_code == 2
-    and run.stdout == ""
-    and run.stderr.contains(words)
-    and Peers.requests.is_empty()
-}
-
-// ## Tests
 
 test "both listings are caught up before anything is judged" {
   with_servers(() => {
@@ -510,27 +368,6 @@ test "no option but --only can be given twice, even with the same value" {
 
 // ## Doubtful listings
 
-// Runs the command, and expects the server to be asked for just these replies. The other server
-// lists only `route` if it's the collector, and only `own` if it's the registry.
-fn routewatch_given(server: Str, replies: [Text], options: Str = "") -> CommandResult {
-  (other_server, entry) = if server == "collector" {
-    ("registry", own)
-  } else {
-    ("collector", route)
-  }
-
-  usual = listing_of([entry])
-  plan_bodies(server, replies)
-  plan_bodies(other_server, usual)
-  run = routewatch(options)
-  expect calls_to(server).size == replies.size and calls_to(other_server).size <= usual.size
-  run
-}
-
-fn says_route_is_valid(run: CommandResult) -> Bool {
-  run.exit_code == 0 and run.stdout.contains("Valid:\n  10.1.0.0/16  AS64501  valid\n\n")
-}
-
 const first_copy = with_fields(own, `"id":1`)
 const second_copy = with_fields(own, `"id":2`)
 
@@ -720,11 +557,6 @@ test "a route with a max_length and no dates is still a route" {
 }
 
 // ## With --members
-
-fn routewatch_for(members: Str, options: Str = "") -> CommandResult {
-  write_file("members.txt", members)
-  routewatch("--members members.txt {options}")
-}
 
 test "a members file that's unreadable or has no member is refused before any call" {
   with_servers(() => {
