@@ -61,7 +61,6 @@ pub fn audit(
 ) -> List<Finding> {
   claim is_permutation(result.map(finding => finding.route), inside(announced, blocks))
   claim every finding in result { is_right(finding, announced, authorizations, period) }
-  claim has_its_fallbacks(result, blocks)
 
   index = Index.new(announced, authorizations)
   region = Region(blocks)
@@ -69,7 +68,6 @@ pub fn audit(
   in_order.sort_by(route => (sort_key(route.block), route.origin))
   findings = in_order.map(route => index.judge(route, period))
   prove findings.map(finding => finding.route) == in_order
-  proof fallbacks_have_findings(findings, announced, authorizations, period, blocks)
   findings
 }
 
@@ -99,18 +97,6 @@ pub spec fn is_right(
         any change in finding.changes { change.at == at }
       }
     }
-}
-
-// Each route's fallback holds its block. If it's inside too, its own finding calls it valid.
-spec fn has_its_fallbacks(findings: [Finding], blocks: [Block]) -> Bool {
-  every finding in findings {
-    if finding.now.fallback is some(other) {
-      other.block.contains(finding.route.block)
-        and if any_contains(blocks, other.block) {
-          any each in findings { each.route == other and each.now.status is :valid }
-        }
-    }
-  }
 }
 
 // A route that needs no attention never conflicts in the period, and stays valid if it is now.

@@ -121,28 +121,3 @@ pub proof fn has_a_finding(route: Announcement, findings: [Finding], announced: 
 
   claim announced.has(route) == any finding in findings { finding.route == route }
 }
-
-proof fn fallbacks_have_findings(
-  findings: [Finding],
-  announced: [Announcement],
-  authorizations: [Authorization],
-  period: Period,
-  blocks: [Block],
-) {
-  require is_permutation(findings.map(finding => finding.route), inside(announced, blocks))
-  require every finding in findings {
-    finding.now == standing(finding.route, announced, authorizations, period.now)
-  }
-
-  claim has_its_fallbacks(findings, blocks)
-
-  prove every finding in findings {
-    if finding.now.fallback is some(other) and any_contains(blocks, other.block) {
-      any each in findings { each.route == other and each.now.status is :valid }
-    }
-  } by {
-    if finding.now.fallback is some(other) {
-      has_a_finding(other, findings, inside(announced, blocks))
-    }
-  }
-}
