@@ -39,12 +39,9 @@ spec fn any_has(blocks: [Block], family: Family, address: Int) -> Bool {
   any block in blocks { block.has(family, address) }
 }
 
-spec fn ipv4_size(block: Block) -> Int {
-  if block.net.first is :v4(_) { big.power(2, 32 - block.prefix_length()) } else { 0 }
-}
-
-spec fn ipv6_size(block: Block) -> Int {
-  if block.net.first is :v6(_, _) { big.power(2, 128 - block.prefix_length()) } else { 0 }
+// Adds up the sizes of the family's blocks, whether or not they overlap.
+spec fn total_size(blocks: [Block], family: Family) -> Int {
+  blocks.sum(block => if block.family() == family { block.size() } else { 0 })
 }
 
 // The size of ::/0 takes 129 bits.
@@ -55,10 +52,7 @@ fn power_of_two(exponent: Size) -> Nat {
 }
 
 pub fn count_addresses(blocks: [Block]) -> Addresses {
-  claim result.v4.value() == outermost(blocks).sum(block => ipv4_size(block))
-  claim result.v6.value() == outermost(blocks).sum(block => ipv6_size(block))
-
-  // That counts each of their addresses once, and no others.
+  // Each of their addresses is counted once, and no other is.
   claim every family: Family {
     result.of(family) == all_addresses(family).count(address => any_has(blocks, family, address))
   } by {
@@ -68,8 +62,8 @@ pub fn count_addresses(blocks: [Block]) -> Addresses {
   var v4 = Nat.zero(), v6 = Nat.zero()
   separate = outermost(blocks)
   for at, block in separate {
-    invariant v4.value() == separate[..at].sum(done => ipv4_size(done))
-    invariant v6.value() == separate[..at].sum(done => ipv6_size(done))
+    invariant v4.value() == total_size(separate[..at], :v4)
+    invariant v6.value() == total_size(separate[..at], :v6)
 
     size = power_of_two(address_bits(block) - block.prefix_length())
     match block.net.first {

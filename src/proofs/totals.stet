@@ -7,10 +7,6 @@ spec fn are_separate(blocks: [Block]) -> Bool {
   }
 }
 
-spec fn size_in(family: Family, block: Block) -> Int {
-  if family is :v4 { ipv4_size(block) } else { ipv6_size(block) }
-}
-
 proof fn counts_add_up(
   items: [Int],
   whole: fn(Int) -> Bool,
@@ -35,7 +31,8 @@ proof fn count_below(block: Block, family: Family, limit: Int) {
 }
 
 proof fn size_counts_the_addresses(block: Block, family: Family) {
-  claim all_addresses(family).count(address => block.has(family, address)) == size_in(family, block)
+  claim all_addresses(family).count(address => block.has(family, address))
+    == total_size([block], family)
 
   fits_its_family(block)
   count_below(block, family, big.power(2, family.bits()))
@@ -46,7 +43,7 @@ proof fn separate_sizes_add_up(blocks: [Block], family: Family) {
   decreases blocks.size
 
   claim all_addresses(family).count(address => any_has(blocks, family, address))
-    == blocks.sum(block => size_in(family, block))
+    == total_size(blocks, family)
 
   if blocks.last() is some(last) {
     others = blocks[..blocks.size - 1]
@@ -93,11 +90,7 @@ proof fn sizes_count_the_addresses(blocks: [Block], separate: [Block], family: F
   require every kept in separate { blocks.has(kept) }
 
   claim all_addresses(family).count(address => any_has(blocks, family, address))
-    == if family is :v4 {
-      separate.sum(block => ipv4_size(block))
-    } else {
-      separate.sum(block => ipv6_size(block))
-    }
+    == total_size(separate, family)
 
   separate_sizes_add_up(separate, family)
   prove every address in all_addresses(family) {
