@@ -111,6 +111,9 @@ fn Listing.apply<T: Key + Copy + Owned>(edit self, delta: Delta<T>) {
   }
 
   if delta.serial - 1 != @serial { fail Gap.missing(@serial) }
+
+  // The loop would find an unknown entry too. It's looked for first so that it's the reason that's
+  // given, even if the change also removes a doubled one.
   if not delta.removed.all(gone => @entries.has(gone)) { fail Gap.removes_unknown(delta.serial) }
   if delta.removed.any(gone => @doubled.has(gone)) { fail Gap.removes_doubled(delta.serial) }
 

@@ -30,6 +30,11 @@ test "removing a doubled entry is a gap, even to renew it" {
   expect after_page(8, [delta(8, removed: [2], added: [2])]) fails Gap.removes_doubled(8)
 }
 
+test "an unknown entry is blamed before a doubled one, and that before one that's removed twice" {
+  expect after_page(8, [delta(8, removed: each([2, 3], [3, 2]))]) fails Gap.removes_unknown(8)
+  expect after_page(8, [delta(8, removed: [1, 1, 2])]) fails Gap.removes_doubled(8)
+}
+
 test "a change doubles an entry that's there already, or that it adds twice" {
   expect after_page(9, [delta(8, added: [1]), delta(9, removed: [1])]) fails Gap.removes_doubled(9)
   expect after_page(9, [delta(8, added: [3, 3]), delta(9, removed: [3])]) fails Gap.removes_doubled(
