@@ -5,6 +5,7 @@ import ./blocks {
   Block, Region, address_spaces, any_contains, holding, one_holder_of_each_length, sort_key,
 }
 import ./forecast { Change, Period, changes }
+import ./registry { Registry, are_covering }
 import ./routes { Announcement, Authorization, status }
 import ./standing { Standing, standing }
 
@@ -18,32 +19,29 @@ pub fn Finding.needs_attention(self) -> Bool {
 // Both listings, and their entries filed by block.
 type Index {
   announced: [Announcement],
-  authorizations: [Authorization],
   routes_by_block: Map<Block, List<Announcement>>,
-  authorizations_by_block: Map<Block, List<Authorization>>,
+  registry: Registry,
 }
   claim files_routes(@routes_by_block, @announced)
-  claim files_authorizations(@authorizations_by_block, @authorizations)
 
 fn Index.new(announced: [Announcement], authorizations: [Authorization]) -> Index {
-  claim result.announced == announced, result.authorizations == authorizations
+  claim result.announced == announced, result.registry.all == authorizations
 
   Index {
     announced,
-    authorizations,
     routes_by_block: announced.group_by(route => route.block),
-    authorizations_by_block: authorizations.group_by(each => each.block),
+    registry: Registry(authorizations),
   }
 }
 
 fn Index.judge(self, route: Announcement, period: Period) -> Finding {
   claim result.route == route
-  claim is_right(result, @announced, @authorizations, period)
+  claim is_right(result, @announced, @registry.all, period)
 
   // Nothing has a say about a route, or can carry its traffic, unless it holds the whole block.
   broader = holding(@routes_by_block, route.block)
-  covering = holding(@authorizations_by_block, route.block)
-  proof the_rest_is_irrelevant(route, broader, @announced, covering, @authorizations)
+  covering = @registry.covering(route.block)
+  proof the_rest_is_irrelevant(route, broader, @announced, covering, @registry.all)
   Finding {
     route,
     now: standing(route, broader, covering, period.now),

@@ -10,21 +10,6 @@ spec fn files_routes(by_block: Map<Block, List<Announcement>>, all: [Announcemen
     }
 }
 
-spec fn files_authorizations(
-  by_block: Map<Block, List<Authorization>>,
-  all: [Authorization],
-) -> Bool {
-  every _, group in by_block {
-    every each in group { all.has(each) }
-  } and every each in all { by_block.get(each.block) is some(group) and group.has(each) }
-}
-
-spec fn are_the_covering(covering: [Authorization], all: [Authorization], block: Block) -> Bool {
-  every each in covering { all.has(each) } and every each in all {
-    if each.block.contains(block) { covering.has(each) }
-  }
-}
-
 spec fn are_the_broader(broader: [Announcement], all: [Announcement], block: Block) -> Bool {
   every other in broader { all.has(other) } and every other in all {
     if other.block.contains(block) { broader.has(other) }
@@ -39,7 +24,7 @@ proof fn the_rest_is_irrelevant(
   authorizations: [Authorization],
 ) {
   require are_the_broader(broader, announced, route.block)
-  require are_the_covering(covering, authorizations, route.block)
+  require are_covering(covering, authorizations, route.block)
 
   claim every at: Moment {
     standing(route, broader, covering, at) == standing(route, announced, authorizations, at)
@@ -57,7 +42,7 @@ proof fn same_standing(
   at: Moment,
 ) {
   require are_the_broader(broader, announced, route.block)
-  require are_the_covering(covering, authorizations, route.block)
+  require are_covering(covering, authorizations, route.block)
 
   claim standing(route, broader, covering, at) == standing(route, announced, authorizations, at)
 
@@ -81,7 +66,7 @@ proof fn same_status(
   authorizations: [Authorization],
   at: Moment,
 ) {
-  require are_the_covering(covering, authorizations, block), other.block.contains(block)
+  require are_covering(covering, authorizations, block), other.block.contains(block)
 
   claim status(other, covering, at) == status(other, authorizations, at)
 
