@@ -1,9 +1,10 @@
 // What each member has to do, and which addresses it will lose otherwise.
+import ./backing { Backing, permits_of }
 import ./blocks { Block, sort_key }
 import ./forecast { Period }
 import ./members { Member }
 import ./outages { Case, Loss, Trouble, is_lost, losses, suffers }
-import ./registry { Backing, Registry }
+import ./registry { Registry }
 import ./routes { Announcement, Asn, Authorization }
 import ./routing { Network, Routing }
 
@@ -38,8 +39,8 @@ pub data Advice { name: Text, has_routes: Bool, lines: List<Line> }
 pub fn Advice.is_ok(self) -> Bool { @has_routes and @lines.is_empty() }
 
 // Returns a line for each authorization whose expiry in the period ends the route's validity.
-fn renewals(backing: Backing, period: Period) -> List<Line> {
-  backing.permits
+fn renewals(permits: [Authorization], backing: Backing, period: Period) -> List<Line> {
+  permits
     .filter(
       each => each.starts < each.expires
         and period.has(each.expires)
@@ -63,8 +64,9 @@ fn unbacked_conflict(backing: Backing, period: Period) -> Moment? {
 fn actions(route: Announcement, registry: Registry, period: Period) -> List<Line> {
   claim every line in result { line.notice is not :outage(_, _) }
 
-  backing = registry.backing(route, registry.covering(route.block))
-  var lines = renewals(backing, period)
+  covering = registry.covering(route.block)
+  backing = Backing(route, covering, registry.all)
+  var lines = renewals(permits_of(route, covering), backing, period)
   if unbacked_conflict(backing, period) is some(at) {
     lines.push(Line { at, block: route.block, notice: :authorize_or_withdraw(route.origin) })
   }

@@ -2,6 +2,7 @@
 // authorization, about every broader route, at each moment.
 part proofs/outlook
 
+import ./backing { Backing, when_valid }
 import ./blocks { one_holder_of_each_length }
 import ./routes { Announcement, Authorization, Status, status }
 import ./standing { Standing, preference, standing }
@@ -11,18 +12,9 @@ import ./times { Times, in_force }
 data Carrier { route: Announcement, valid: Times }
 
 pub type Outlook {
-  valid: Times,
+  backing: Backing,
   named: Times,  // when the route's network is authorized for its addresses, in blocks of any size
-  covered: Times,
   carriers: List<Carrier>,  // the best first
-}
-
-fn when_valid(route: Announcement, authorizations: [Authorization]) -> Times {
-  claim every at: Moment {
-    result.has(at) == (status(route, authorizations, at) is :valid)
-  }
-
-  in_force(authorizations.filter(each => each.permits(route)))
 }
 
 fn carriers(
@@ -51,17 +43,16 @@ pub fn Outlook.new(
 
   covering = authorizations.filter(each => each.block.contains(route.block))
   Outlook {
-    valid: when_valid(route, authorizations),
+    backing: Backing(route, covering, authorizations),
     named: in_force(covering.filter(each => each.names(route.origin))),
-    covered: in_force(covering),
     carriers: carriers(route, announced, authorizations),
   }
 }
 
 fn Outlook.status(self, at: Moment) -> Status {
-  if @valid.has(at) { return :valid }
+  if @backing.valid.has(at) { return :valid }
   if @named.has(at) { return :too_specific }
-  if @covered.has(at) { :wrong_origin } else { :uncovered }
+  if @backing.covered.has(at) { :wrong_origin } else { :uncovered }
 }
 
 fn first_valid(candidates: [Carrier], at: Moment) -> Announcement? {
@@ -78,9 +69,9 @@ pub fn Outlook.edges(self) -> Set<Moment> {
   claim every at: Moment { result.has(at) or @standing(at) == @standing(at - 1us) }
 
   var moments = Set<Moment>()
-  @valid.add_edges(edit moments)
+  @backing.valid.add_edges(edit moments)
   @named.add_edges(edit moments)
-  @covered.add_edges(edit moments)
+  @backing.covered.add_edges(edit moments)
   for carrier in @carriers { carrier.valid.add_edges(edit moments) }
   moments
 }

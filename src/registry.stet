@@ -1,7 +1,6 @@
 // The authorizations, filed so that those with a say about a block are quick to find.
 import ./blocks { Block, holding }
-import ./routes { Announcement, Authorization, status }
-import ./times { Times, in_force }
+import ./routes { Authorization }
 
 pub type Registry { pub readonly all: [Authorization], by_block: Map<Block, List<Authorization>> }
   claim every each in @all { @by_block.get(each.block) is some(filed) and filed.has(each) }
@@ -34,36 +33,3 @@ pub fn Registry.covering(self, block: Block) -> List<Authorization> {
 
   holding(@by_block, block)
 }
-
-// What the registry says of one route.
-pub data Backing { permits: List<Authorization>, valid: Times, covered: Times }
-
-pub fn Registry.backing(self, route: Announcement, covering: [Authorization]) -> Backing {
-  proved require are_covering(covering, @all, route.block)
-  claim result.is_of(route, @all)
-
-  permits = covering.filter(each => each.permits(route))
-  (valid, covered) = (in_force(permits), in_force(covering))
-  prove every at: Moment {
-    valid.has(at) == any each in @all { each.matches(route, at) }
-  }
-
-  prove every at: Moment {
-    covered.has(at) == any each in @all { each.covers(route.block, at) }
-  }
-
-  Backing { permits, valid, covered }
-}
-
-// The backing agrees with the whole registry.
-pub spec fn Backing.is_of(self, route: Announcement, all: [Authorization]) -> Bool {
-  (every each: Authorization {
-    @permits.has(each) == (all.has(each) and each.permits(route))
-  })
-    and (every at: Moment { @valid.has(at) == (status(route, all, at) is :valid) })
-    and (every at: Moment {
-      @covered.has(at) == (status(route, all, at) is not :uncovered)
-    })
-}
-
-pub fn Backing.conflicts(self) -> Times { @covered.without(@valid) }

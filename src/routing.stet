@@ -1,6 +1,7 @@
 // Which routes the routers accept, and when, as a tree of blocks. It knows nothing of members.
 part proofs/routing
 
+import ./backing { Backing }
 import ./blocks {
   Address, Block, address_spaces, holders_nest, holders_of_halves, sorts_before_its_parts, sort_key,
 }
@@ -62,10 +63,8 @@ fn Builder.accepted(self, route: Announcement, covering: [Authorization]) -> Acc
   proved require are_covering(covering, @network.authorizations, route.block)
   claim result.route == route, @network.has_right_times(result)
 
-  Accepted {
-    route,
-    times: Times.of(@registry.backing(route, covering).conflicts().gaps(@network.span)),
-  }
+  conflicts = Backing(route, covering, @registry.all).conflicts()
+  Accepted { route, times: Times.of(conflicts.gaps(@network.span)) }
 }
 
 fn Builder.all_accepted(
