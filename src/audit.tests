@@ -1,4 +1,4 @@
-import ./model { Route, Span, World, last_day }
+import ./model { Route, Subnet, World, last_day }
 import ./samples { announced, authorized, day }
 
 test "findings are in order of address, with IPv4 first" {
@@ -61,16 +61,17 @@ test "the findings match the model on every day" (world: World) {
 
 test "just the routes inside some blocks get findings, which still go by all the routes" (
   world: World,
-  blocks: List<Span>,
+  blocks: List<Subnet>,
 ) {
   findings = audit(
     world.routes.map(route => route.real()),
     world.permits.map(permit => permit.real()),
     Period { now: day(0), until: day(last_day) },
-    blocks.map(span => span.real()),
+    blocks.map(subnet => subnet.real()),
   )
-  in_order = world.inside(blocks)
-    .sorted_by(route => { (route.span.addresses()[0], route.span.depth, route.origin) })
+  in_order = world.inside(blocks).sorted_by(route => {
+    (route.subnet.addresses()[0], route.subnet.depth, route.origin)
+  })
 
   expect findings == in_order.map(route => model_finding(world, route))
 }

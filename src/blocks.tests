@@ -1,4 +1,4 @@
-import ./model { Span }
+import ./model { Subnet }
 import ./samples { block }
 
 fn halves_of(text: Str) -> Text? { block(text).halves().map(both => "{both[0]} {both[1]}") }
@@ -47,7 +47,7 @@ test "a region has its blocks and their subdivisions, and nothing broader or bes
   )
 }
 
-test "a region is the same as asking each of its blocks" (blocks: List<Span>, inner: Span) {
-  expect Region(blocks.map(span => span.real())).contains(inner.real())
-    == blocks.any(span => span.holds(inner))
+test "a region is the same as asking each of its blocks" (blocks: List<Subnet>, inner: Subnet) {
+  expect Region(blocks.map(subnet => subnet.real())).contains(inner.real())
+    == blocks.any(subnet => subnet.holds(inner))
 }

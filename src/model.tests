@@ -15,53 +15,53 @@ pub type Origin = u32 where it <= 2
 type Day = Int where -1 <= it <= last_day + 1
 
 // The block of `8 >> depth` addresses that has `around` in it.
-pub data Span { around: Address, depth: Depth }
-pub data Route { span: Span, origin: Origin }
+pub data Subnet { around: Address, depth: Depth }
+pub data Route { subnet: Subnet, origin: Origin }
 
-pub data Permit { span: Span, max_depth: Depth, origin: Origin, starts: Day, expires: Day }
-  where max_depth >= span.depth
+pub data Permit { subnet: Subnet, max_depth: Depth, origin: Origin, starts: Day, expires: Day }
+  where max_depth >= subnet.depth
 
 pub data World { routes: List<Route>, permits: List<Permit> }
 
-pub fn Span.addresses(self) -> List<Int> {
+pub fn Subnet.addresses(self) -> List<Int> {
   size = 8 >> @depth
   List.filled_by(size, i => @around / size * size + i)
 }
 
-pub fn Span.holds(self, other: Span) -> Bool {
+pub fn Subnet.holds(self, other: Subnet) -> Bool {
   other.addresses().all(each => @addresses().has(each))
 }
 
-pub fn Span.text(self) -> Text { "10.0.0.{@addresses()[0]}/{29 + @depth}" }
+pub fn Subnet.text(self) -> Text { "10.0.0.{@addresses()[0]}/{29 + @depth}" }
 
-pub fn Span.real(self) -> Block { block(@text()) }
+pub fn Subnet.real(self) -> Block { block(@text()) }
 
-pub fn Route.real(self) -> Announcement { announced(@span.text(), @origin) }
+pub fn Route.real(self) -> Announcement { announced(@subnet.text(), @origin) }
 
 pub fn Permit.real(self) -> Authorization {
-  authorized(@span.text(), u8(29 + @max_depth), @origin, @starts, @expires)
+  authorized(@subnet.text(), u8(29 + @max_depth), @origin, @starts, @expires)
 }
 
 // The routes that a report on just these blocks is about.
-pub fn World.inside(self, blocks: [Span]) -> List<Route> {
-  @routes.filter(route => blocks.any(each => each.holds(route.span)))
+pub fn World.inside(self, blocks: [Subnet]) -> List<Route> {
+  @routes.filter(route => blocks.any(each => each.holds(route.subnet)))
 }
 
 pub fn World.status(self, route: Route, day: Int) -> Status {
   covering =
-    @permits.filter(each => each.starts <= day < each.expires and each.span.holds(route.span))
+    @permits.filter(each => each.starts <= day < each.expires and each.subnet.holds(route.subnet))
   own = covering.filter(each => each.origin == route.origin and each.origin > 0)
   if covering.is_empty() { return :uncovered }
   if own.is_empty() { return :wrong_origin }
-  if own.all(each => each.max_depth < route.span.depth) { :too_specific } else { :valid }
+  if own.all(each => each.max_depth < route.subnet.depth) { :too_specific } else { :valid }
 }
 
 pub fn World.fallback(self, route: Route, day: Int) -> Announcement? {
   if @status(route, day) is :valid { return none }
 
-  for depth in reverse 0..=route.span.depth {
+  for depth in reverse 0..=route.subnet.depth {
     for origin in [route.origin, 1, 2] {
-      other = Route { span: Span { around: route.span.around, depth }, origin }
+      other = Route { subnet: Subnet { around: route.subnet.around, depth }, origin }
       is_announced = @routes.any(each => each.real() == other.real())
       if is_announced and @status(other, day) is :valid { return other.real() }
     }
@@ -82,15 +82,15 @@ pub fn World.with_routing(self, check: fn(Routing)) {
 
 // What's wrong with an address on this day, for the member that has these networks.
 pub fn World.trouble(self, networks: [u32], address: Int, day: Int) -> Trouble? {
-  holding = @routes.filter(route => route.span.addresses().has(address))
+  holding = @routes.filter(route => route.subnet.addresses().has(address))
   own = holding.filter(route => networks.has(route.origin))
   if own.is_empty() { return none }
 
   accepted = holding.filter(route => @accepts(route, day))
-  depth = accepted.map(route => route.span.depth).max() else return Trouble.unreachable
-  origins = accepted.filter(route => route.span.depth == depth).map(route => route.origin)
+  depth = accepted.map(route => route.subnet.depth).max() else return Trouble.unreachable
+  origins = accepted.filter(route => route.subnet.depth == depth).map(route => route.origin)
   if origins.any(origin => networks.has(origin)) { return none }
-  if own.all(route => route.span.depth < depth) { return none }
+  if own.all(route => route.subnet.depth < depth) { return none }
 
   Trouble.diverted(origins.sorted()[0])
 }

@@ -1,4 +1,4 @@
-import ./model { World, last_day }
+import ./model { Subnet, World, last_day }
 import ./routes { Authorization }
 import ./samples { announced, authorized, block, day }
 
@@ -19,9 +19,9 @@ test "the losses are the model's outages, in the largest blocks that share them"
     for around in 0..8 {
       for outage in by_address[around] {
         for depth in 0..=3 {
-          span = model.Span { around, depth }
-          if span.addresses().all(other => by_address[other].has(outage)) {
-            expected.add(Loss { block: block(span.text()), outage })
+          subnet = Subnet { around, depth }
+          if subnet.addresses().all(other => by_address[other].has(outage)) {
+            expected.add(Loss { block: subnet.real(), outage })
             break
           }
         }

@@ -1,4 +1,4 @@
-import ./model { World, last_day }
+import ./model { Subnet, World, last_day }
 import ./samples { announced, block, day }
 
 fn check_summaries(world: World, parts: [Branch], number: Int) {
@@ -7,7 +7,7 @@ fn check_summaries(world: World, parts: [Branch], number: Int) {
       route => part.block.contains(route.real().block) and world.accepts(route, number)
     )
     addresses = List.filled_by(8, i => i).filter(i => part.block.contains(block("10.0.0.{i}/32")))
-    carried = addresses.count(address => routes.any(route => route.span.addresses().has(address)))
+    carried = addresses.count(address => routes.any(route => route.subnet.addresses().has(address)))
     expect part.everywhere.has(day(number)) == (carried == addresses.size)
     expect part.somewhere.has(day(number)) == (carried > 0)
     check_summaries(world, part.parts, number)
@@ -22,11 +22,11 @@ test "each branch knows when all or some of its addresses are carried" (world: W
 
 test "the routes that hold a block are accepted when the model says" (
   world: World,
-  span: model.Span,
+  subnet: Subnet,
 ) {
   var found = List<Accepted>()
-  world.with_routing(routing => found = routing.holding(block(span.text())))
-  expected = world.routes.filter(route => route.span.holds(span))
+  world.with_routing(routing => found = routing.holding(subnet.real()))
+  expected = world.routes.filter(route => route.subnet.holds(subnet))
   expect found.size == expected.size
 
   for route in expected {

@@ -1,7 +1,7 @@
 import ./audit { audit }
 import ./blocks { address_spaces }
 import ./forecast { Period }
-import ./model { Route, Span, World, last_day }
+import ./model { Route, Subnet, World, last_day }
 import ./routes { Announcement, Authorization, Status }
 import ./samples { announced, authorized, block, day }
 
@@ -54,7 +54,7 @@ test "a valid route outside the blocks carries their addresses, until it expires
 fn addresses_of(routes: [Route]) -> List<Int> {
   List
     .filled_by(8, i => i)
-    .filter(address => routes.any(route => route.span.addresses().has(address)))
+    .filter(address => routes.any(route => route.subnet.addresses().has(address)))
 }
 
 fn model_tally(world: World, reported: [Route], is_wanted: fn(Status) -> Bool) -> Tally {
@@ -85,7 +85,11 @@ test "the totals match the model" (world: World) {
     == model_totals(world, world.routes)
 }
 
-test "so do the totals of the routes inside some blocks" (world: World, first: Span, second: Span) {
+test "so do the totals of the routes inside some blocks" (
+  world: World,
+  first: Subnet,
+  second: Subnet,
+) {
   expect totals_of(
     world.routes.map(route => route.real()),
     world.permits.map(each => each.real()),
