@@ -60,8 +60,7 @@ test "a member is told to do what the model says, once each" (world: World) {
 }
 
 test "a member is ok exactly when it has routes, and none needs attention" (world: World) {
-  findings =
-    audit(world.routes.map(it => it.real()), world.permits.map(it => it.real()), model_period())
+  findings = audit(world.real())
   for each in every_member() {
     own = findings.filter(finding => each.networks.has(finding.route.origin))
     expect advice_in(world, [each])[0].is_ok()

@@ -4,10 +4,11 @@ part proofs/audit
 import ./blocks {
   Block, Region, address_spaces, any_contains, holding, one_holder_of_each_length, sort_key,
 }
-import ./forecast { Change, Period, changes }
+import ./forecast { Change, changes }
 import ./registry { Registry, are_covering }
 import ./routes { Announcement, Authorization, status }
 import ./standing { Standing, standing }
+import ./survey { Survey }
 
 pub data Finding { route: Announcement, now: Standing, changes: List<Change> }
 
@@ -16,55 +17,51 @@ pub fn Finding.needs_attention(self) -> Bool {
   @now.status.is_conflicting() or @changes.any(change => change.after.status is not :valid)
 }
 
-// Both listings, and their entries filed by block.
+// A survey, and its entries filed by block.
 type Index {
-  announced: [Announcement],
+  survey: read Survey,
   routes_by_block: Map<Block, List<Announcement>>,
   registry: Registry,
 }
-  claim files_routes(@routes_by_block, @announced)
+  claim files_routes(@routes_by_block, @survey.announced)
+  claim @registry.all == @survey.authorizations
 
-fn Index.new(announced: [Announcement], authorizations: [Authorization]) -> Index {
-  claim result.announced == announced, result.registry.all == authorizations
+fn Index.new(survey: Survey) -> Index {
+  claim result.survey == survey
 
   Index {
-    announced,
-    routes_by_block: announced.group_by(route => route.block),
-    registry: Registry(authorizations),
+    survey,
+    routes_by_block: survey.announced.group_by(route => route.block),
+    registry: Registry(survey.authorizations),
   }
 }
 
-fn Index.judge(self, route: Announcement, period: Period) -> Finding {
+fn Index.judge(self, route: Announcement) -> Finding {
   claim result.route == route
-  claim is_right(result, @announced, @registry.all, period)
+  claim is_right(result, @survey)
 
   // Nothing has a say about a route, or can carry its traffic, unless it holds the whole block.
   broader = holding(@routes_by_block, route.block)
   covering = @registry.covering(route.block)
-  proof the_rest_is_irrelevant(route, broader, @announced, covering, @registry.all)
+  proof the_rest_is_irrelevant(route, broader, @survey.announced, covering, @survey.authorizations)
   Finding {
     route,
-    now: standing(route, broader, covering, period.now),
-    changes: changes(route, broader, covering, period),
+    now: standing(route, broader, covering, @survey.period.now),
+    changes: changes(route, broader, covering, @survey.period),
   }
 }
 
 // Returns a finding for each announcement that's inside one of `blocks`, in order of address. The
 // others get none, but they may still be fallbacks.
-pub fn audit(
-  announced: [Announcement],
-  authorizations: [Authorization],
-  period: Period,
-  blocks: [Block] = address_spaces(),
-) -> List<Finding> {
-  claim is_permutation(result.map(finding => finding.route), inside(announced, blocks))
-  claim every finding in result { is_right(finding, announced, authorizations, period) }
+pub fn audit(survey: Survey, blocks: [Block] = address_spaces()) -> List<Finding> {
+  claim is_permutation(result.map(finding => finding.route), inside(survey.announced, blocks))
+  claim every finding in result { is_right(finding, survey) }
 
-  index = Index.new(announced, authorizations)
+  index = Index(survey)
   region = Region(blocks)
-  var in_order = announced.filter(route => region.contains(route.block))
+  var in_order = survey.announced.filter(route => region.contains(route.block))
   in_order.sort_by(route => (sort_key(route.block), route.origin))
-  findings = in_order.map(route => index.judge(route, period))
+  findings = in_order.map(route => index.judge(route))
   prove findings.map(finding => finding.route) == in_order
   findings
 }
@@ -74,49 +71,34 @@ pub spec fn inside(announced: [Announcement], blocks: [Block]) -> [Announcement]
 }
 
 // The finding agrees with the whole of both listings, at every moment of the period.
-pub spec fn is_right(
-  finding: Finding,
-  announced: [Announcement],
-  authorizations: [Authorization],
-  period: Period,
-) -> Bool {
+pub spec fn is_right(finding: Finding, survey: Survey) -> Bool {
   route = finding.route
-  finding.now == standing(route, announced, authorizations, period.now)
+  finding.now == survey.standing(route, survey.period.now)
     and every change in finding.changes {
-      period.has(change.at)
-        and change.before == standing(route, announced, authorizations, change.at - 1us)
-        and change.after == standing(route, announced, authorizations, change.at)
+      survey.period.has(change.at)
+        and change.before == survey.standing(route, change.at - 1us)
+        and change.after == survey.standing(route, change.at)
         and change.after != change.before
     }
     and every at: Moment {
-      if period.has(at)
-          and standing(route, announced, authorizations, at)
-            != standing(route, announced, authorizations, at - 1us) {
+      if survey.period.has(at) and survey.standing(route, at) != survey.standing(route, at - 1us) {
         any change in finding.changes { change.at == at }
       }
     }
 }
 
 // A route that needs no attention never conflicts in the period, and stays valid if it is now.
-pub proof fn silence_is_safe(
-  finding: Finding,
-  announced: [Announcement],
-  authorizations: [Authorization],
-  period: Period,
-  at: Moment,
-) {
-  require is_right(finding, announced, authorizations, period), not finding.needs_attention()
-  require period.now <= at <= period.until
-  decreases (at - period.now).micros()
+pub proof fn silence_is_safe(finding: Finding, survey: Survey, at: Moment) {
+  require is_right(finding, survey), not finding.needs_attention()
+  require survey.period.now <= at <= survey.period.until
+  decreases (at - survey.period.now).micros()
 
-  claim status(finding.route, authorizations, at) is :valid | :uncovered
-  claim if status(finding.route, authorizations, period.now) is :valid {
-    status(finding.route, authorizations, at) is :valid
+  claim status(finding.route, survey.authorizations, at) is :valid | :uncovered
+  claim if status(finding.route, survey.authorizations, survey.period.now) is :valid {
+    status(finding.route, survey.authorizations, at) is :valid
   }
 
-  if at > period.now {
-    silence_is_safe(finding, announced, authorizations, period, at - 1us)
-  }
+  if at > survey.period.now { silence_is_safe(finding, survey, at - 1us) }
 }
 
 // The route conflicts at this moment, or has just stopped being valid.
@@ -129,19 +111,14 @@ spec fn is_in_trouble(route: Announcement, authorizations: [Authorization], at: 
 }
 
 // There's no false alarm, and no trouble without one.
-pub proof fn attention_means_trouble(
-  finding: Finding,
-  announced: [Announcement],
-  authorizations: [Authorization],
-  period: Period,
-) {
-  require is_right(finding, announced, authorizations, period)
+pub proof fn attention_means_trouble(finding: Finding, survey: Survey) {
+  require is_right(finding, survey)
 
+  status_now = status(finding.route, survey.authorizations, survey.period.now)
   claim finding.needs_attention()
-    == (status(finding.route, authorizations, period.now) is :too_specific | :wrong_origin
-      or any at: Moment {
-        period.has(at) and is_in_trouble(finding.route, authorizations, at)
-      })
+    == (status_now is :too_specific | :wrong_origin or any at: Moment {
+      survey.period.has(at) and is_in_trouble(finding.route, survey.authorizations, at)
+    })
 
   if finding.needs_attention() {
     // A route can't change from uncovered to uncovered, so it was valid or conflicting before.
@@ -150,13 +127,13 @@ pub proof fn attention_means_trouble(
         change.after.fallback is none and (change.before.status is not :uncovered)
       }
     } by {
-      uncovered_has_no_fallback(finding.route, announced, authorizations, change.at)
+      uncovered_has_no_fallback(finding.route, survey.announced, survey.authorizations, change.at)
     }
   } else {
     prove every at: Moment {
-      if period.has(at) { not is_in_trouble(finding.route, authorizations, at) }
+      if survey.period.has(at) { not is_in_trouble(finding.route, survey.authorizations, at) }
     } by {
-      silence_is_safe(finding, announced, authorizations, period, at)
+      silence_is_safe(finding, survey, at)
     }
   }
 }

@@ -1,5 +1,5 @@
 import ./model { Route, Subnet, World, last_day }
-import ./samples { announced, authorized, day }
+import ./samples { announced, authorized, day, surveyed }
 
 test "findings are in order of address, with IPv4 first" {
   ordered: List<Announcement> = [
@@ -11,13 +11,12 @@ test "findings are in order of address, with IPv4 first" {
     announced("2001:db8::/128", 2),
     announced("2001:db8::1/128", 1),
   ]
-  findings = audit(ordered.reversed(), [], Period { now: day(0), until: day(1) })
+  findings = audit(surveyed(ordered.reversed(), [], days: 1))
   expect findings.map(finding => finding.route) == ordered
 }
 
 fn needs_attention_with(registry: [Authorization]) -> Bool {
-  findings = audit([announced("10.1.0.0/16", 1)], registry, Period { now: day(0), until: day(30) })
-  findings[0].needs_attention()
+  audit(surveyed([announced("10.1.0.0/16", 1)], registry))[0].needs_attention()
 }
 
 test "a route that's uncovered, or only becomes valid, needs no attention" {
@@ -49,11 +48,7 @@ fn model_finding(world: World, route: Route) -> Finding {
 }
 
 test "the findings match the model on every day" (world: World) {
-  findings = audit(
-    world.routes.map(route => route.real()),
-    world.permits.map(permit => permit.real()),
-    Period { now: day(0), until: day(last_day) },
-  )
+  findings = audit(world.real())
   expect findings.size == world.routes.size
 
   for route in world.routes { expect findings.has(model_finding(world, route)) }
@@ -63,12 +58,7 @@ test "just the routes inside some blocks get findings, which still go by all the
   world: World,
   blocks: List<Subnet>,
 ) {
-  findings = audit(
-    world.routes.map(route => route.real()),
-    world.permits.map(permit => permit.real()),
-    Period { now: day(0), until: day(last_day) },
-    blocks.map(subnet => subnet.real()),
-  )
+  findings = audit(world.real(), blocks.map(subnet => subnet.real()))
   in_order = world.inside(blocks).sorted_by(route => {
     (route.subnet.addresses()[0], route.subnet.depth, route.origin)
   })

@@ -14,6 +14,7 @@ import ./member_report { member_report }
 import ./members { Member, parse_members }
 import ./report { report, timestamp }
 import ./source { Source }
+import ./survey { Survey }
 
 // No server can fill the memory with a reply, since every call refuses one of more than 1 GiB.
 claim before web.Client.request(_, _, call) { call.max_body <= 1 << 30 }
@@ -74,21 +75,23 @@ fn run(options: Options) -> Bool {
 
   // Routes are judged by the whole of both listings, and by the clock as it was once they'd been
   // read.
-  claim before audit(routes, authorizations, period, _) {
+  claim before audit(survey, _) {
     last Source.announcements(_) returned announced
-      and routes == announced.entries
+      and survey.announced == announced.entries
       and last Source.authorizations(_) returned authorized
-      and authorizations == authorized.entries
-      and after Source.authorizations(_) returned _ { Clock.now returned period.now }
+      and survey.authorizations == authorized.entries
+      and after Source.authorizations(_) returned _ { Clock.now returned survey.period.now }
   }
 
   // An empty listing would look like an all-clear.
-  claim before audit(routes, authorizations, _, _) { routes.size > 0 and authorizations.size > 0 }
+  claim before audit(survey, _) { survey.announced.size > 0 and survey.authorizations.size > 0 }
 
-  claim before audit(_, _, period, _) { period.until == period.now + 24h * options.days }
+  claim before audit(survey, _) {
+    survey.period.until == survey.period.now + 24h * options.days
+  }
 
   // A route is left out only if --only is given, and it's inside none of those blocks.
-  claim before audit(_, _, _, chosen) {
+  claim before audit(_, chosen) {
     every block: Block {
       any_contains(chosen, block) == (options.only.is_empty() or any_contains(options.only, block))
     }
@@ -117,9 +120,7 @@ fn run(options: Options) -> Bool {
     if options.members is none { audit returned _ } else { advise returned _ }
   }
 
-  claim before report(reported, _) {
-    last audit(_, _, _, _) returned findings and reported == findings
-  }
+  claim before report(reported, _) { last audit(_, _) returned findings and reported == findings }
 
   claim before member_report(reported, _) {
     last advise(_, _, _, _) returned everyone and reported == everyone
@@ -131,7 +132,7 @@ fn run(options: Options) -> Bool {
   }
 
   claim if succeeds and options.members is none {
-    last audit(_, _, _, _) returned findings
+    last audit(_, _) returned findings
       and result
         == ((not options.only.is_empty() and findings.is_empty())
           or any finding in findings { finding.needs_attention() })
@@ -158,15 +159,16 @@ fn run(options: Options) -> Bool {
   period = Period { now, until: now + 24h * options.days }
   serials = "collector serial {announced.serial}, registry serial {authorized.serial}"
   heading = "As of {timestamp(Moment.from_seconds(now.seconds()))} ({serials})"
+  survey = Survey { announced: announced.entries, authorizations: authorized.entries, period }
 
   if members is some(listed) {
-    everyone = advise(listed, announced.entries, authorized.entries, period)
+    everyone = advise(listed, survey.announced, survey.authorizations, period)
     print_report(heading, member_report(everyone, now))
     return everyone.any(each => not each.is_ok())
   }
 
   blocks: [Block] = if options.only.is_empty() { address_spaces() } else { options.only }
-  findings = audit(announced.entries, authorized.entries, period, blocks)
+  findings = audit(survey, blocks)
   print_report(with_blocks(heading, options.only), report(findings, options.days))
 
   // With nothing inside, the blocks were mistyped or their routes have gone.

@@ -5,7 +5,8 @@ import ./forecast { Period }
 import ./outages { Trouble }
 import ./routes { Announcement, Authorization, Status }
 import ./routing { Routing }
-import ./samples { announced, authorized, block }
+import ./samples { announced, authorized, block, surveyed }
+import ./survey { Survey }
 
 pub const last_day = 4
 
@@ -40,6 +41,10 @@ pub fn Route.real(self) -> Announcement { announced(@subnet.text(), @origin) }
 
 pub fn Permit.real(self) -> Authorization {
   authorized(@subnet.text(), u8(29 + @max_depth), @origin, @starts, @expires)
+}
+
+pub fn World.real(self) -> Survey {
+  surveyed(@routes.map(route => route.real()), @permits.map(permit => permit.real()), last_day)
 }
 
 // The routes that a report on just these blocks is about.

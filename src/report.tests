@@ -1,10 +1,9 @@
 import ./audit { audit }
-import ./forecast { Period }
 import ./routes { Authorization }
-import ./samples { announced, authorized, day }
+import ./samples { announced, authorized, day, surveyed }
 
 fn report_of(routes: [Announcement], registry: [Authorization], days: Int) -> Text {
-  report(audit(routes, registry, Period { now: day(0), until: day(days) }), days)
+  report(audit(surveyed(routes, registry, days)), days)
 }
 
 test "a report with every kind of line" {

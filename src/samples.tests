@@ -1,8 +1,10 @@
 // Short ways to write announcements and authorizations in tests.
 import time
 import ./blocks { Block }
+import ./forecast { Period }
 import ./members { Member }
 import ./routes { Announcement, Asn, Authorization }
+import ./survey { Survey }
 
 pub fn block(text: Str) -> Block { Block.read(text) else panic("not a block") }
 
@@ -28,6 +30,15 @@ pub fn authorized(
     origin,
     starts: day(starts),
     expires: day(expires),
+  }
+}
+
+// Returns a survey that's made on day 0, and looks so many days ahead.
+pub fn surveyed(routes: [Announcement], registry: [Authorization], days: Int = 30) -> Survey {
+  Survey {
+    announced: routes,
+    authorizations: registry,
+    period: Period { now: day(0), until: day(days) },
   }
 }
 

@@ -7,9 +7,8 @@ import ./blocks {
   Block, Family, address_bits, all_or_none, any_contains, fits_its_family, holders_nest, outermost,
   sharing_is_overlapping,
 }
-import ./forecast { Period }
 import ./routes { Announcement, Authorization, Status, status }
-import ./standing { standing }
+import ./survey { Survey }
 
 // IPv4 and IPv6 are counted apart, since one IPv6 block would dwarf all of IPv4.
 pub data Addresses { v4: Nat, v6: Nat }
@@ -164,67 +163,70 @@ pub fn totals(findings: [Finding]) -> Totals {
 
 // ## What the totals mean, by the listings alone
 
-// Both listings, and the blocks that a report is about. For a full one, those hold every address.
-pub data Listings {
-  announced: List<Announcement>,
-  authorizations: List<Authorization>,
-  blocks: List<Block>,
-}
+// `blocks` are those that a report is about. For a full one, they hold every address.
 
 // Whether the address is in a route that's inside the blocks.
-spec fn Listings.announces(self, family: Family, address: Int) -> Bool {
-  any route in @announced {
-    any_contains(@blocks, route.block) and route.block.has(family, address)
+spec fn is_announced(survey: Survey, blocks: [Block], family: Family, address: Int) -> Bool {
+  any route in survey.announced {
+    any_contains(blocks, route.block) and route.block.has(family, address)
   }
 }
 
-// Whether it's in such a route that has this status at this moment.
-spec fn Listings.gives(self, wanted: Status, at: Moment, family: Family, address: Int) -> Bool {
-  any route in @announced {
-    any_contains(@blocks, route.block)
+// Whether it's in such a route that has this status now.
+spec fn has_status(
+  survey: Survey,
+  blocks: [Block],
+  wanted: Status,
+  family: Family,
+  address: Int,
+) -> Bool {
+  any route in survey.announced {
+    any_contains(blocks, route.block)
       and route.block.has(family, address)
-      and status(route, @authorizations, at) == wanted
+      and status(route, survey.authorizations, survey.period.now) == wanted
   }
 }
 
 // Whether it's in any route that's valid at this moment, inside the blocks or not.
-spec fn Listings.carries(self, at: Moment, family: Family, address: Int) -> Bool {
-  any route in @announced {
-    route.block.has(family, address) and status(route, @authorizations, at) is :valid
+spec fn is_carried(survey: Survey, at: Moment, family: Family, address: Int) -> Bool {
+  any route in survey.announced {
+    route.block.has(family, address) and status(route, survey.authorizations, at) is :valid
   }
 }
 
-spec fn Listings.loses(self, period: Period, family: Family, address: Int) -> Bool {
-  @announces(family, address)
-    and @carries(period.now, family, address)
-    and any at: Moment { period.has(at) and not @carries(at, family, address) }
+spec fn is_losing(survey: Survey, blocks: [Block], family: Family, address: Int) -> Bool {
+  is_announced(survey, blocks, family, address)
+    and is_carried(survey, survey.period.now, family, address)
+    and any at: Moment {
+      survey.period.has(at) and not is_carried(survey, at, family, address)
+    }
 }
 
 // Each total is what you'd get by asking about every address in turn.
-pub proof fn totals_are_right(listings: Listings, period: Period, family: Family) {
-  require audit(listings.announced, listings.authorizations, period, listings.blocks) returns _
+pub proof fn totals_are_right(survey: Survey, blocks: [Block], family: Family) {
+  require audit(survey, blocks) returns _
 
-  findings = audit(listings.announced, listings.authorizations, period, listings.blocks)
+  findings = audit(survey, blocks)
   sums = totals(findings)
   all = all_addresses(family)
-  now = period.now
+  now = survey.period.now
   claim sums.announced.addresses.of(family)
-    == all.count(address => listings.announces(family, address))
+    == all.count(address => is_announced(survey, blocks, family, address))
   claim sums.valid.addresses.of(family)
-    == all.count(address => listings.gives(:valid, now, family, address))
+    == all.count(address => has_status(survey, blocks, :valid, family, address))
   claim sums.conflicting.addresses.of(family) == all.count(address => {
-    listings.gives(:too_specific, now, family, address)
-      or listings.gives(:wrong_origin, now, family, address)
+    has_status(survey, blocks, :too_specific, family, address)
+      or has_status(survey, blocks, :wrong_origin, family, address)
   })
 
   claim sums.uncovered.addresses.of(family)
-    == all.count(address => listings.gives(:uncovered, now, family, address))
+    == all.count(address => has_status(survey, blocks, :uncovered, family, address))
   claim sums.without_valid_route.of(family) == all.count(address => {
-    listings.announces(family, address) and not listings.carries(now, family, address)
+    is_announced(survey, blocks, family, address) and not is_carried(survey, now, family, address)
   })
 
   claim sums.losing_valid_route.of(family)
-    == all.count(address => listings.loses(period, family, address))
+    == all.count(address => is_losing(survey, blocks, family, address))
 
-  counts_by_the_listings(findings, listings, period, family)
+  counts_by_the_listings(findings, survey, blocks, family)
 }

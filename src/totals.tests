@@ -1,9 +1,7 @@
 import ./audit { audit }
-import ./blocks { address_spaces }
-import ./forecast { Period }
 import ./model { Route, Subnet, World, last_day }
-import ./routes { Announcement, Authorization, Status }
-import ./samples { announced, authorized, block, day }
+import ./routes { Authorization, Status }
+import ./samples { announced, authorized, block, surveyed }
 
 fn counted(texts: [Str]) -> Text {
   addresses = count_addresses(texts.map(text => block(text)))
@@ -22,14 +20,6 @@ test "all of the addresses that there are can be counted" {
     == "4294967296 and 340282366920938463463374607431768211456"
 }
 
-fn totals_of(
-  routes: [Announcement],
-  registry: [Authorization],
-  blocks: [Block] = address_spaces(),
-) -> Totals {
-  totals(audit(routes, registry, Period { now: day(0), until: day(last_day) }, blocks))
-}
-
 fn ipv4(count: Int) -> Addresses { Addresses { v4: Nat.from_u64(u64(count)), v6: Nat.zero() } }
 
 test "addresses that pass from one valid route to another aren't lost" {
@@ -38,14 +28,14 @@ test "addresses that pass from one valid route to another aren't lost" {
     authorized("10.0.0.0/23", 23, 1, expires: 2),
     authorized("10.0.0.0/24", 24, 1, starts: 2),
   ]
-  expect totals_of(routes, registry).losing_valid_route == ipv4(256)
+  expect totals(audit(surveyed(routes, registry, last_day))).losing_valid_route == ipv4(256)
 }
 
 test "a valid route outside the blocks carries their addresses, until it expires" {
   routes = [announced("10.0.0.0/8", 1), announced("10.1.2.0/24", 2)]
   (expires, lost) = each((2, 256), (100, 0))
-  sums =
-    totals_of(routes, [authorized("10.0.0.0/8", 8, 1, expires: expires)], [block("10.1.0.0/16")])
+  registry = [authorized("10.0.0.0/8", 8, 1, expires: expires)]
+  sums = totals(audit(surveyed(routes, registry, last_day), [block("10.1.0.0/16")]))
   expect sums.announced.addresses == ipv4(256) and sums.valid.addresses == ipv4(0)
   expect sums.without_valid_route == ipv4(0) and sums.losing_valid_route == ipv4(lost)
 }
@@ -81,8 +71,7 @@ fn model_totals(world: World, reported: [Route]) -> Totals {
 }
 
 test "the totals match the model" (world: World) {
-  expect totals_of(world.routes.map(route => route.real()), world.permits.map(each => each.real()))
-    == model_totals(world, world.routes)
+  expect totals(audit(world.real())) == model_totals(world, world.routes)
 }
 
 test "so do the totals of the routes inside some blocks" (
@@ -90,9 +79,6 @@ test "so do the totals of the routes inside some blocks" (
   first: Subnet,
   second: Subnet,
 ) {
-  expect totals_of(
-    world.routes.map(route => route.real()),
-    world.permits.map(each => each.real()),
-    [first.real(), second.real()],
-  ) == model_totals(world, world.inside([first, second]))
+  expect totals(audit(world.real(), [first.real(), second.real()]))
+    == model_totals(world, world.inside([first, second]))
 }
