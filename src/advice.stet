@@ -6,7 +6,8 @@ import ./members { Member }
 import ./outages { Case, Loss, Trouble, is_lost, losses, suffers }
 import ./registry { Registry }
 import ./routes { Announcement, Asn, Authorization }
-import ./routing { Network, Routing }
+import ./routing { Routing }
+import ./survey { Survey }
 
 pub type Notice =
   | renew(origin: Asn, max_length: u8)
@@ -25,11 +26,11 @@ spec fn Line.lists(self, case: Case) -> Bool {
     and not (until is some(end) and end <= case.at)
 }
 
-// Throughout the network's span, the lines list an address just when it's in trouble.
-spec fn are_exact(lines: [Line], network: Network, networks: Set<Asn>) -> Bool {
+// Now and throughout the period, the lines list an address just when it's in trouble.
+spec fn are_exact(lines: [Line], survey: Survey, networks: Set<Asn>) -> Bool {
   every case: Case {
-    if network.span.has(case.at) {
-      (any line in lines { line.lists(case) }) == suffers(network, networks, case)
+    if survey.period.includes(case.at) {
+      (any line in lines { line.lists(case) }) == suffers(survey, networks, case)
     }
   }
 }
@@ -107,39 +108,34 @@ fn in_order(take lines: List<Line>) -> List<Line> {
   lines
 }
 
-// Both listings, arranged for advising. It's made without the members, so none can affect another.
-type Adviser { period: Period, routes_by_origin: Map<Asn, List<Announcement>>, routing: Routing }
-  claim @routing.network.span.expires == @period.until + 1us
+// A survey, arranged for advising. It's made without the members, so none can affect another.
+type Adviser { routes_by_origin: Map<Asn, List<Announcement>>, routing: Routing }
   claim every origin, routes in @routes_by_origin {
     every route in routes {
-      route.origin == origin and @routing.network.announced.has(route)
+      route.origin == origin and @routing.survey.announced.has(route)
     }
   }
-  claim every route in @routing.network.announced {
+  claim every route in @routing.survey.announced {
     @routes_by_origin.get(route.origin) is some(routes) and routes.has(route)
   }
 
-fn Adviser.new(
-  announced: [Announcement],
-  authorizations: [Authorization],
-  period: Period,
-) -> Adviser {
-  claim result.routing.network == Network { announced, authorizations, span: period.span() }
+fn Adviser.new(survey: Survey) -> Adviser {
+  claim result.routing.survey == survey
 
-  routing = Routing(announced, authorizations, period.span())
-  Adviser { period, routes_by_origin: announced.group_by(route => route.origin), routing }
+  routing = Routing(survey)
+  Adviser { routes_by_origin: routing.survey.announced.group_by(route => route.origin), routing }
 }
 
 fn Adviser.routes_of(self, networks: Set<Asn>) -> List<Announcement> {
   claim every route: Announcement {
-    result.has(route) == (@routing.network.announced.has(route) and networks.has(route.origin))
+    result.has(route) == (@routing.survey.announced.has(route) and networks.has(route.origin))
   }
 
   var own = List<Announcement>()
   for network in networks {
     invariant every route: Announcement {
       own.has(route)
-        == (@routing.network.announced.has(route)
+        == (@routing.survey.announced.has(route)
           and networks.has(route.origin)
           and not _rest.has(route.origin))
     }
@@ -151,32 +147,22 @@ fn Adviser.routes_of(self, networks: Set<Asn>) -> List<Announcement> {
 }
 
 fn Adviser.advise(self, member: Member) -> Advice {
-  claim are_exact(result.lines, @routing.network, member.networks)
+  claim are_exact(result.lines, @routing.survey, member.networks)
 
+  period = @routing.survey.period
   own = @routes_of(member.networks)
   lost = losses(own.map(route => route.block), member.networks, @routing)
-  to_do = own.flat_map(route => actions(route, @routing.registry, @period))
+  to_do = own.flat_map(route => actions(route, @routing.registry, period))
   prove every line in to_do { line.notice is not :outage(_, _) }
-  lines = in_order(to_do + loss_lines(lost, @period))
+  lines = in_order(to_do + loss_lines(lost, period))
   Advice { name: member.name, has_routes: not own.is_empty(), lines }
 }
 
 // Returns the advice for each member in turn.
-pub fn advise(
-  members: [Member],
-  announced: [Announcement],
-  authorizations: [Authorization],
-  period: Period,
-) -> List<Advice> {
+pub fn advise(members: [Member], survey: Survey) -> List<Advice> {
   claim result.size == members.size
-  claim every i in 0..members.size {
-    are_exact(
-      result[i].lines,
-      Network { announced, authorizations, span: period.span() },
-      members[i].networks,
-    )
-  }
+  claim every i in 0..members.size { are_exact(result[i].lines, survey, members[i].networks) }
 
-  adviser = Adviser(announced, authorizations, period)
+  adviser = Adviser(survey)
   members.map(member => adviser.advise(member))
 }

@@ -1,17 +1,6 @@
 import ./audit { audit }
 import ./model { World, last_day }
-import ./samples { announced, authorized, block, day, member }
-
-fn model_period() -> Period { Period { now: day(0), until: day(last_day) } }
-
-fn advice_in(world: World, members: [Member]) -> List<Advice> {
-  advise(
-    members,
-    world.routes.map(it => it.real()),
-    world.permits.map(it => it.real()),
-    model_period(),
-  )
-}
+import ./samples { announced, authorized, block, day, member, surveyed }
 
 fn every_member() -> List<Member> {
   [member("One", [1]), member("Two", [2]), member("Both", [1, 2])]
@@ -53,7 +42,7 @@ test "a member is told to do what the model says, once each" (world: World) {
   for each in every_member() {
     own = world.routes.filter(route => each.networks.has(route.origin))
     expected = Set.of(own.flat_map(route => model_actions(world, route)))
-    found = advice_in(world, [each])[0].lines.filter(line => line.notice is not :outage(_, _))
+    found = advise([each], world.real())[0].lines.filter(line => line.notice is not :outage(_, _))
     expect Set.of(found) == expected
     expect found.size == expected.size
   }
@@ -63,14 +52,15 @@ test "a member is ok exactly when it has routes, and none needs attention" (worl
   findings = audit(world.real())
   for each in every_member() {
     own = findings.filter(finding => each.networks.has(finding.route.origin))
-    expect advice_in(world, [each])[0].is_ok()
+    expect advise([each], world.real())[0].is_ok()
       == (own.size > 0 and not own.any(finding => finding.needs_attention()))
   }
 }
 
 test "a member's advice is the same alone as with others" (world: World) {
   (one, two) = (member("One", [1]), member("Two", [2]))
-  expect advice_in(world, [two, one]) == advice_in(world, [two]) + advice_in(world, [one])
+  expect advise([two, one], world.real())
+    == advise([two], world.real()) + advise([one], world.real())
 }
 
 test "lines go by time, kind, block, network and max" {
@@ -90,7 +80,7 @@ test "lines go by time, kind, block, network and max" {
     authorized("9.0.0.0/8", 8, 0, starts: 2, expires: last_day),
     authorized("::/0", 0, 9, expires: 1),
   ]
-  lines = advise([member("North", [10, 9])], routes, permits, model_period())[0].lines
+  lines = advise([member("North", [10, 9])], surveyed(routes, permits, last_day))[0].lines
   expect lines.map(line => (line.at, line.block, line.notice)) == [
     (day(1), block("::/0"), :renew(9, 0)),
     (day(2), block("10.0.0.0/8"), :renew(10, 16)),

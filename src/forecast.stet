@@ -10,6 +10,9 @@ pub data Period { now: Moment, until: Moment }
 // What happens at `now` is part of the present, and isn't upcoming.
 pub fn Period.has(self, at: Moment) -> Bool { @now < at <= @until }
 
+// Whether the moment is the present, or in the period.
+pub spec fn Period.includes(self, at: Moment) -> Bool { @now <= at < @until + 1us }
+
 // Returns the present and the period together.
 pub fn Period.span(self) -> Span { Span { starts: @now, expires: @until + 1us } }
 

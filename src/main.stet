@@ -98,16 +98,18 @@ fn run(options: Options) -> Bool {
   }
 
   // Members are advised from the same listings and period.
-  claim before advise(_, routes, authorizations, period) {
+  claim before advise(_, survey) {
     last Source.announcements(_) returned announced
-      and routes == announced.entries
+      and survey.announced == announced.entries
       and last Source.authorizations(_) returned authorized
-      and authorizations == authorized.entries
-      and after Source.authorizations(_) returned _ { Clock.now returned period.now }
+      and survey.authorizations == authorized.entries
+      and after Source.authorizations(_) returned _ { Clock.now returned survey.period.now }
   }
 
-  claim before advise(_, routes, authorizations, _) { routes.size > 0 and authorizations.size > 0 }
-  claim before advise(_, _, _, period) { period.until == period.now + 24h * options.days }
+  claim before advise(_, survey) { survey.announced.size > 0 and survey.authorizations.size > 0 }
+  claim before advise(_, survey) {
+    survey.period.until == survey.period.now + 24h * options.days
+  }
 
   // A bad members file costs the servers nothing.
   claim before Source.announcements(_) { options.members is none or read_members returned _ }
@@ -123,12 +125,11 @@ fn run(options: Options) -> Bool {
   claim before report(reported, _) { last audit(_, _) returned findings and reported == findings }
 
   claim before member_report(reported, _) {
-    last advise(_, _, _, _) returned everyone and reported == everyone
+    last advise(_, _) returned everyone and reported == everyone
   }
 
   claim if succeeds and options.members is not none {
-    last advise(_, _, _, _) returned everyone
-      and result == any each in everyone { not each.is_ok() }
+    last advise(_, _) returned everyone and result == any each in everyone { not each.is_ok() }
   }
 
   claim if succeeds and options.members is none {
@@ -162,7 +163,7 @@ fn run(options: Options) -> Bool {
   survey = Survey { announced: announced.entries, authorizations: authorized.entries, period }
 
   if members is some(listed) {
-    everyone = advise(listed, survey.announced, survey.authorizations, period)
+    everyone = advise(listed, survey)
     print_report(heading, member_report(everyone, now))
     return everyone.any(each => not each.is_ok())
   }

@@ -1,13 +1,11 @@
 import ./advice { advise }
-import ./forecast { Period }
 import ./routes { Announcement, Authorization }
-import ./samples { announced, authorized, day, member }
+import ./samples { announced, authorized, day, member, surveyed }
 
 // D2 stands for the time on day 2, and so on.
 fn report_of(routes: [Announcement], permits: [Authorization]) -> Text {
   members = [member("North", [64501, 64511]), member("South", [64502])]
-  var text =
-    member_report(advise(members, routes, permits, Period { now: day(0), until: day(30) }), day(0))
+  var text = member_report(advise(members, surveyed(routes, permits)), day(0))
   for number in 0..=30 { text = text.replace(timestamp(day(number)), "D{number}") }
   text
 }

@@ -1,10 +1,8 @@
 // A slow model of the spec, in a world of eight addresses and a few days. It treats a block as the
 // set of its addresses, and shares no logic with the program.
 import ./blocks { Block }
-import ./forecast { Period }
 import ./outages { Trouble }
 import ./routes { Announcement, Authorization, Status }
-import ./routing { Routing }
 import ./samples { announced, authorized, block, surveyed }
 import ./survey { Survey }
 
@@ -77,12 +75,6 @@ pub fn World.fallback(self, route: Route, day: Int) -> Announcement? {
 
 pub fn World.accepts(self, route: Route, day: Int) -> Bool {
   @status(route, day) is :valid | :uncovered
-}
-
-pub fn World.with_routing(self, check: fn(Routing)) {
-  (routes, permits) = (@routes.map(route => route.real()), @permits.map(permit => permit.real()))
-  period = Period { now: samples.day(0), until: samples.day(last_day) }
-  check(Routing(routes, permits, period.span()))
 }
 
 // What's wrong with an address on this day, for the member that has these networks.

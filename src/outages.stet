@@ -3,7 +3,8 @@ part proofs/outages
 
 import ./blocks { Address, Block, address_spaces, any_contains, fewest, holders_nest }
 import ./routes { Announcement, Asn }
-import ./routing { Accepted, Branch, Network, Routing }
+import ./routing { Accepted, Branch, Routing, accepts, are_right, carries }
+import ./survey { Survey }
 import ./times { Span, Times }
 
 pub type Trouble = unreachable | diverted(Asn)
@@ -24,13 +25,13 @@ fn preference(route: Announcement, networks: Set<Asn>) -> (Int, Bool, Asn) {
 fn outages_of(block: Block, networks: Set<Asn>, routing: Routing) -> List<Outage> {
   claim every trouble: Trouble {
     every at: Moment {
-      is_listed(result, trouble, at) == routes_into(routing.network, networks, block, trouble, at)
+      is_listed(result, trouble, at) == routes_into(routing.survey, networks, block, trouble, at)
     }
   }
 
   holders = routing.holding(block).sorted_by(each => preference(each.route, networks))
-  proof first_takes_the_traffic(routing.network, networks, block, holders)
-  unbroken(first_come(holders, networks, routing.network.span))
+  proof first_takes_the_traffic(routing.survey, networks, block, holders)
+  unbroken(first_come(holders, networks, routing.survey.period.span()))
 }
 
 // Gives each moment to the first of the holders that's accepted then.
@@ -142,7 +143,7 @@ fn Search.add_losses(
     if block.contains(each) { own.has(each) == @announces(each) }
   }
 
-  proved require are_within(@routing.network, branches, block)
+  proved require are_within(@routing.survey, branches, block)
   claim every case: Case {
     is_lost(found, case) == (is_lost(old found, case) or @expects(block, inherited, case))
   }
@@ -151,7 +152,7 @@ fn Search.add_losses(
   outages = @outages_at(block, own.has(block), here, inherited)
   inner = own.filter(each => each != block and block.contains(each))
   parts = if here is some(branch) { branch.parts[..] } else { branches }
-  proof going_below(@routing.network, branches, block, parts)
+  proof going_below(@routing.survey, branches, block, parts)
   @add_losses_below(block, inner, parts, outages, edit found)
 }
 
@@ -165,9 +166,9 @@ fn Search.outages_at(
 ) -> List<Outage> {
   proved require is_own == @announces(block)
   proved require if here is some(branch) {
-    branch.block == block and @routing.network.is_right(branch)
+    branch.block == block and branch.is_right(@routing.survey)
   } else {
-    every route in @routing.network.announced { route.block != block }
+    every route in @routing.survey.announced { route.block != block }
   }
 
   claim every case: Case {
@@ -196,7 +197,7 @@ fn Search.add_losses_below(
     inner.has(each) == (block.encloses(each) and @announces(each))
   }
 
-  proved require are_below(@routing.network, parts, block)
+  proved require are_below(@routing.survey, parts, block)
   claim every case: Case {
     is_lost(found, case) == (is_lost(old found, case) or @expects_below(block, outages, case))
   }
@@ -279,17 +280,17 @@ fn in_fewest_blocks(pieces: [Loss]) -> List<Loss> {
 }
 
 // Returns each outage of the member that announces `own`, with the fewest blocks that hold just the
-// addresses that have it. Outages are cut to the routing's span.
+// addresses that have it. Outages are cut to the present and the period.
 pub fn losses(own: [Block], networks: Set<Asn>, routing: Routing) -> List<Loss> {
   proved require every block: Block {
-    own.has(block) == any route in routing.network.announced {
+    own.has(block) == any route in routing.survey.announced {
       route.block == block and networks.has(route.origin)
     }
   }
 
   // An address is listed as unreachable or diverted for exactly the moments when it is so.
   claim every case: Case {
-    is_lost(result, case) == suffers(routing.network, networks, case)
+    is_lost(result, case) == suffers(routing.survey, networks, case)
   }
 
   search = Search { networks, routing }
@@ -321,32 +322,30 @@ spec fn is_no_worse(route: Announcement, other: Announcement, networks: Set<Asn>
 }
 
 spec fn takes_traffic(
-  network: Network,
+  survey: Survey,
   networks: Set<Asn>,
   route: Announcement,
   address: Block,
   at: Moment,
 ) -> Bool {
-  route.block.contains(address)
-    and network.accepts(route, at)
-    and every other in network.announced {
-      if other.block.contains(address) and network.accepts(other, at) {
-        is_no_worse(route, other, networks)
-      }
+  route.block.contains(address) and accepts(survey, route, at) and every other in survey.announced {
+    if other.block.contains(address) and accepts(survey, other, at) {
+      is_no_worse(route, other, networks)
     }
+  }
 }
 
 // Whether the case is so, for the member that has these networks.
-pub spec fn suffers(network: Network, networks: Set<Asn>, case: Case) -> Bool {
+pub spec fn suffers(survey: Survey, networks: Set<Asn>, case: Case) -> Bool {
   opaque
-  network.span.has(case.at) and any own in network.announced {
+  survey.period.includes(case.at) and any own in survey.announced {
     networks.has(own.origin) and own.block.contains(case.address) and match case.trouble {
-      :unreachable => not any route in network.announced {
-        route.block.contains(case.address) and network.accepts(route, case.at)
+      :unreachable => not any route in survey.announced {
+        route.block.contains(case.address) and accepts(survey, route, case.at)
       }
-      :diverted(origin) => not networks.has(origin) and any route in network.announced {
+      :diverted(origin) => not networks.has(origin) and any route in survey.announced {
         route.origin == origin
-          and takes_traffic(network, networks, route, case.address, case.at)
+          and takes_traffic(survey, networks, route, case.address, case.at)
           and route.block.prefix_length() <= own.block.prefix_length()
       }
     }

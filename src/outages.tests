@@ -1,6 +1,6 @@
 import ./model { Subnet, World, last_day }
 import ./routes { Authorization }
-import ./samples { announced, authorized, block, day }
+import ./samples { announced, authorized, block, day, surveyed }
 
 // Follows one address from day to day.
 fn model_outages(world: World, networks: [Asn], address: Int) -> List<Outage> {
@@ -29,17 +29,17 @@ test "the losses are the model's outages, in the largest blocks that share them"
     }
 
     own = world.routes.filter(route => networks.has(route.origin)).map(route => route.real().block)
-    var found = List<Loss>()
-    world.with_routing(routing => found = losses(own, Set.of(networks), routing))
+    found = losses(own, Set.of(networks), Routing(world.real()))
     expect Set.of(found) == expected
     expect found.size == expected.size
   }
 }
 
-// Returns the losses of AS1, in a network where a route conflicts unless it's valid.
+// Returns the losses of AS1 before day 30, where a route conflicts unless it's valid.
 fn losses_given(routes: [Announcement], permits: [Authorization]) -> List<Loss> {
-  all = permits + [authorized("10.0.0.0/8", 8, 0)]
-  routing = Routing(routes, all, Span { starts: day(0), expires: day(30) })
+  var survey = surveyed(routes, permits + [authorized("10.0.0.0/8", 8, 0)])
+  survey.period.until = day(30) - 1us
+  routing = Routing(survey)
   losses(routes.filter(it => it.origin == 1).map(it => it.block), Set.of([Asn(1)]), routing)
 }
 

@@ -7,16 +7,14 @@ import ./blocks {
 }
 import ./registry { Registry, are_covering }
 import ./routes { Announcement, Authorization, status }
-import ./times { Span, Times }
+import ./survey { Survey }
+import ./times { Times }
 
 pub data Accepted { route: Announcement, times: Times }
 
-// Both listings, and the stretch of time that's asked about.
-pub data Network { announced: [Announcement], authorizations: [Authorization], span: Span }
-
-pub spec fn Network.accepts(self, route: Announcement, at: Moment) -> Bool {
+pub spec fn accepts(survey: Survey, route: Announcement, at: Moment) -> Bool {
   opaque
-  @span.has(at) and status(route, @authorizations, at) is :valid | :uncovered
+  survey.period.includes(at) and status(route, survey.authorizations, at) is :valid | :uncovered
 }
 
 // The routes for a block and its subdivisions. The two summaries let a search stop as soon as all
@@ -55,16 +53,16 @@ fn Branch.new(block: Block, take routes: List<Accepted>, take parts: List<Branch
   Branch { block, routes, parts, everywhere, somewhere }
 }
 
-type Builder { network: Network, registry: read Registry }
-  claim @registry.all == @network.authorizations
+type Builder { survey: read Survey, registry: read Registry }
+  claim @registry.all == @survey.authorizations
 
 // Routers drop a route while it conflicts.
 fn Builder.accepted(self, route: Announcement, covering: [Authorization]) -> Accepted {
-  proved require are_covering(covering, @network.authorizations, route.block)
-  claim result.route == route, @network.has_right_times(result)
+  proved require are_covering(covering, @survey.authorizations, route.block)
+  claim result.route == route, result.has_right_times(@survey)
 
   conflicts = Backing(route, covering, @registry.all).conflicts()
-  Accepted { route, times: Times.of(conflicts.gaps(@network.span)) }
+  Accepted { route, times: Times.of(conflicts.gaps(@survey.period.span())) }
 }
 
 fn Builder.all_accepted(
@@ -74,8 +72,8 @@ fn Builder.all_accepted(
   covering: [Authorization],
 ) -> List<Accepted> {
   proved require every route in routes { route.block == _block }
-  proved require are_covering(covering, @network.authorizations, _block)
-  claim every each in result { routes.has(each.route) and @network.has_right_times(each) }
+  proved require are_covering(covering, @survey.authorizations, _block)
+  claim every each in result { routes.has(each.route) and each.has_right_times(@survey) }
   claim every route in routes {
     any each in result { each.route == route }
   }
@@ -88,7 +86,7 @@ fn Builder.all_accepted(
 fn Builder.branch(self, block: Block, within: [Announcement], broader: [Authorization]) -> Branch? {
   proved require in_address_order(within)
   proved require every route: Announcement {
-    within.has(route) == (@network.announced.has(route) and block.contains(route.block))
+    within.has(route) == (@survey.announced.has(route) and block.contains(route.block))
   }
 
   proved require every each: Authorization {
@@ -97,7 +95,7 @@ fn Builder.branch(self, block: Block, within: [Announcement], broader: [Authoriz
 
   claim (result is none) == within.is_empty()
   claim if result is some(branch) {
-    @network.is_right(branch)
+    branch.is_right(@survey)
       and block.contains(branch.block)
       and every route in within { branch.block.contains(route.block) }
   }
@@ -120,17 +118,17 @@ fn Builder.branch(self, block: Block, within: [Announcement], broader: [Authoriz
 
   routes = @all_accepted(within[..here], block, covering)
   prove every each in routes {
-    within[..here].has(each.route) and @network.has_right_times(each)
+    within[..here].has(each.route) and each.has_right_times(@survey)
   }
 
-  prove every route in @network.announced {
+  prove every route in @survey.announced {
     if block.encloses(route.block) { within[here..].has(route) and not block.is_single() }
   } by {
     holders_nest(route.block)
   }
 
   branch = Branch(block, routes, parts)
-  proof summaries_are_right(@network, branch)
+  proof summaries_are_right(@survey, branch)
   branch
 }
 
@@ -143,7 +141,7 @@ fn Builder.branches(
   proved require in_address_order(within), blocks[0].precedes(blocks[1])
   proved require every route: Announcement {
     within.has(route)
-      == (@network.announced.has(route)
+      == (@survey.announced.has(route)
         and (blocks[0].contains(route.block) or blocks[1].contains(route.block)))
   }
 
@@ -154,7 +152,7 @@ fn Builder.branches(
   }
 
   claim every part in result {
-    @network.is_right(part) and (blocks[0].contains(part.block) or blocks[1].contains(part.block))
+    part.is_right(@survey) and (blocks[0].contains(part.block) or blocks[1].contains(part.block))
   }
 
   claim are_apart(result)
@@ -184,54 +182,51 @@ fn Builder.branches(
 
 // `families` has a branch for IPv4 and one for IPv6, if they have routes.
 pub type Routing {
-  pub readonly network: Network,
+  pub readonly survey: read Survey,
   pub readonly registry: Registry,
   pub readonly families: List<Branch>,
 }
-  claim @registry.all == @network.authorizations
-  claim @network.are_right(@families)
-  claim every route in @network.announced {
+  claim @registry.all == @survey.authorizations
+  claim are_right(@survey, @families)
+  claim every route in @survey.announced {
     any part in @families { part.block.contains(route.block) }
   }
 
-pub fn Routing.new(
-  announced: [Announcement],
-  authorizations: [Authorization],
-  span: Span,
-) -> Routing {
-  claim result.network == Network { announced, authorizations, span }
+pub fn Routing.new(survey: Survey) -> Routing {
+  claim result.survey == survey
 
-  network = Network { announced, authorizations, span }
-  registry = Registry(authorizations)
-  in_order = announced.sorted_by(route => sort_key(route.block))
-  families = Builder { network, registry }.branches(address_spaces(), in_order, [])
-  Routing { network, registry, families }
+  registry = Registry(survey.authorizations)
+  in_order = survey.announced.sorted_by(route => sort_key(route.block))
+  families = Builder { survey, registry }.branches(address_spaces(), in_order, [])
+  Routing { survey, registry, families }
 }
 
 // Returns the routes that hold the whole block.
 pub fn Routing.holding(self, block: Block) -> List<Accepted> {
   claim every each in result {
-    @network.announced.has(each.route)
+    @survey.announced.has(each.route)
       and each.route.block.contains(block)
-      and @network.has_right_times(each)
+      and each.has_right_times(@survey)
   }
 
-  claim every route in @network.announced {
+  claim every route in @survey.announced {
     if route.block.contains(block) {
       any each in result { each.route == route }
     }
   }
 
-  @network.holding_in(@families, block)
+  holding_in(@survey, @families, block)
 }
 
-fn Network.holding_in(self, parts: [Branch], block: Block) -> List<Accepted> {
-  proved require @are_right(parts)
+fn holding_in(survey: Survey, parts: [Branch], block: Block) -> List<Accepted> {
+  proved require are_right(survey, parts)
   claim every each in result {
-    @announced.has(each.route) and each.route.block.contains(block) and @has_right_times(each)
+    survey.announced.has(each.route)
+      and each.route.block.contains(block)
+      and each.has_right_times(survey)
   }
 
-  claim every route in @announced {
+  claim every route in survey.announced {
     if route.block.contains(block) and any part in parts { part.block.contains(route.block) } {
       any each in result { each.route == route }
     }
@@ -239,5 +234,5 @@ fn Network.holding_in(self, parts: [Branch], block: Block) -> List<Accepted> {
 
   proof holders_nest(block)
   part = parts.first_where(each => each.block.contains(block)) else return []
-  @holding_in(part.parts, block) + part.routes
+  holding_in(survey, part.parts, block) + part.routes
 }

@@ -1,5 +1,5 @@
 import ./model { Subnet, World, last_day }
-import ./samples { announced, block, day }
+import ./samples { announced, block, day, surveyed }
 
 fn check_summaries(world: World, parts: [Branch], number: Int) {
   for part in parts {
@@ -15,17 +15,16 @@ fn check_summaries(world: World, parts: [Branch], number: Int) {
 }
 
 test "each branch knows when all or some of its addresses are carried" (world: World) {
-  world.with_routing(routing => {
-    for number in 0..=last_day { check_summaries(world, routing.families, number) }
-  })
+  survey = world.real()
+  routing = Routing(survey)
+  for number in 0..=last_day { check_summaries(world, routing.families, number) }
 }
 
 test "the routes that hold a block are accepted when the model says" (
   world: World,
   subnet: Subnet,
 ) {
-  var found = List<Accepted>()
-  world.with_routing(routing => found = routing.holding(subnet.real()))
+  found = Routing(world.real()).holding(subnet.real())
   expected = world.routes.filter(route => route.subnet.holds(subnet))
   expect found.size == expected.size
 
@@ -38,8 +37,8 @@ test "the routes that hold a block are accepted when the model says" (
 }
 
 test "IPv4 and IPv6 never hold each other" {
-  routes = [announced("::/0", 6), announced("0.0.0.0/0", 4)]
-  routing = Routing(routes, [], Span { starts: day(0), expires: day(1) })
+  survey = surveyed([announced("::/0", 6), announced("0.0.0.0/0", 4)], [])
+  routing = Routing(survey)
   expect routing.holding(block("10.0.0.1/32")).map(each => each.route.origin) == [4]
   expect routing.holding(block("::ffff:10.0.0.1/128")).map(each => each.route.origin) == [6]
 }

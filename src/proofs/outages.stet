@@ -10,7 +10,7 @@ spec fn is_listed(outages: [Outage], trouble: Trouble, at: Moment) -> Bool {
 
 // Whether the block would have this trouble if no route were more specific.
 spec fn routes_into(
-  network: Network,
+  survey: Survey,
   networks: Set<Asn>,
   block: Block,
   trouble: Trouble,
@@ -18,11 +18,11 @@ spec fn routes_into(
 ) -> Bool {
   opaque
   match trouble {
-    :unreachable => network.span.has(at) and not any route in network.announced {
-      route.block.contains(block) and network.accepts(route, at)
+    :unreachable => survey.period.includes(at) and not any route in survey.announced {
+      route.block.contains(block) and accepts(survey, route, at)
     }
-    :diverted(origin) => not networks.has(origin) and any route in network.announced {
-      route.origin == origin and takes_traffic(network, networks, route, block, at)
+    :diverted(origin) => not networks.has(origin) and any route in survey.announced {
+      route.origin == origin and takes_traffic(survey, networks, route, block, at)
     }
   }
 }
@@ -39,18 +39,18 @@ spec fn comes_first(holders: [Accepted], count: Int, origin: Asn, at: Moment) ->
 }
 
 proof fn first_takes_the_traffic(
-  network: Network,
+  survey: Survey,
   networks: Set<Asn>,
   block: Block,
   holders: [Accepted],
 ) {
   require every each in holders {
-    network.announced.has(each.route)
+    survey.announced.has(each.route)
       and each.route.block.contains(block)
-      and network.has_right_times(each)
+      and each.has_right_times(survey)
   }
 
-  require every route in network.announced {
+  require every route in survey.announced {
     if route.block.contains(block) {
       any each in holders { each.route == route }
     }
@@ -63,13 +63,13 @@ proof fn first_takes_the_traffic(
   }
 
   claim every at: Moment {
-    routes_into(network, networks, block, :unreachable, at)
-      == (network.span.has(at) and not any_accepted(holders, at))
+    routes_into(survey, networks, block, :unreachable, at)
+      == (survey.period.includes(at) and not any_accepted(holders, at))
   }
 
   claim every origin: Asn {
     every at: Moment {
-      routes_into(network, networks, block, :diverted(origin), at)
+      routes_into(survey, networks, block, :diverted(origin), at)
         == (not networks.has(origin) and comes_first(holders, holders.size, origin, at))
     }
   } by {
@@ -78,7 +78,7 @@ proof fn first_takes_the_traffic(
         if each.times.has(at) { is_no_worse(holders[first].route, each.route, networks) }
       }
 
-      prove takes_traffic(network, networks, holders[first].route, block, at)
+      prove takes_traffic(survey, networks, holders[first].route, block, at)
     }
   }
 }
@@ -87,7 +87,7 @@ proof fn first_takes_the_traffic(
 
 spec fn Search.announces(self, block: Block) -> Bool {
   opaque
-  any route in @routing.network.announced { route.block == block and @networks.has(route.origin) }
+  any route in @routing.survey.announced { route.block == block and @networks.has(route.origin) }
 }
 
 spec fn Search.owns_below(self, block: Block, address: Block) -> Bool {
@@ -96,11 +96,11 @@ spec fn Search.owns_below(self, block: Block, address: Block) -> Bool {
   }
 }
 
-spec fn carries_below(network: Network, block: Block, case: Case) -> Bool {
-  any route in network.announced {
+spec fn carries_below(survey: Survey, block: Block, case: Case) -> Bool {
+  any route in survey.announced {
     block.encloses(route.block)
       and route.block.contains(case.address)
-      and network.accepts(route, case.at)
+      and accepts(survey, route, case.at)
   }
 }
 
@@ -108,33 +108,33 @@ spec fn Search.expects(self, block: Block, inherited: [Outage], case: Case) -> B
   opaque
   if not block.contains(case.address) { return false }
   if @announces(block) or @owns_below(block, case.address) {
-    return suffers(@routing.network, @networks, case)
+    return suffers(@routing.survey, @networks, case)
   }
 
   is_listed(inherited, case.trouble, case.at)
-    and not @routing.network.carries(block, case.address, case.at)
+    and not carries(@routing.survey, block, case.address, case.at)
 }
 
 spec fn Search.expects_below(self, block: Block, outages: [Outage], case: Case) -> Bool {
   opaque
   if not block.contains(case.address) { return false }
-  if @owns_below(block, case.address) { return suffers(@routing.network, @networks, case) }
+  if @owns_below(block, case.address) { return suffers(@routing.survey, @networks, case) }
 
-  is_listed(outages, case.trouble, case.at) and not carries_below(@routing.network, block, case)
+  is_listed(outages, case.trouble, case.at) and not carries_below(@routing.survey, block, case)
 }
 
 proof fn narrowest_own_decides(search: Search, block: Block, case: Case) {
   require search.announces(block)
 
-  network = search.routing.network
+  survey = search.routing.survey
   claim if block.contains(case.address) and not search.owns_below(block, case.address) {
-    suffers(network, search.networks, case)
-      == (routes_into(network, search.networks, block, case.trouble, case.at)
-        and not carries_below(network, block, case))
+    suffers(survey, search.networks, case)
+      == (routes_into(survey, search.networks, block, case.trouble, case.at)
+        and not carries_below(survey, block, case))
   }
 
   if block.contains(case.address) and not search.owns_below(block, case.address) {
-    prove every route in network.announced {
+    prove every route in survey.announced {
       route.block.contains(block)
           == (route.block.contains(case.address)
             and route.block.prefix_length() <= block.prefix_length())
@@ -145,18 +145,18 @@ proof fn narrowest_own_decides(search: Search, block: Block, case: Case) {
       holders_nest(case.address)
     }
 
-    prove every own in network.announced {
+    prove every own in survey.announced {
       if search.networks.has(own.origin) and own.block.contains(case.address) {
         own.block.prefix_length() <= block.prefix_length()
       }
     }
 
-    if carries_below(network, block, case) {
-      prove not suffers(network, search.networks, case)
+    if carries_below(survey, block, case) {
+      prove not suffers(survey, search.networks, case)
     } else {
-      prove every route in network.announced {
-        takes_traffic(network, search.networks, route, block, case.at)
-          == takes_traffic(network, search.networks, route, case.address, case.at)
+      prove every route in survey.announced {
+        takes_traffic(survey, search.networks, route, block, case.at)
+          == takes_traffic(survey, search.networks, route, case.address, case.at)
       }
     }
   }
@@ -164,8 +164,8 @@ proof fn narrowest_own_decides(search: Search, block: Block, case: Case) {
 
 // ## The branches that the search takes with it
 
-spec fn are_within(network: Network, branches: [Branch], block: Block) -> Bool {
-  network.are_right(branches) and every route in network.announced {
+spec fn are_within(survey: Survey, branches: [Branch], block: Block) -> Bool {
+  are_right(survey, branches) and every route in survey.announced {
     if block.contains(route.block) {
       any each in branches {
         block.contains(each.block) and each.block.contains(route.block)
@@ -174,9 +174,9 @@ spec fn are_within(network: Network, branches: [Branch], block: Block) -> Bool {
   }
 }
 
-spec fn are_below(network: Network, parts: [Branch], block: Block) -> Bool {
+spec fn are_below(survey: Survey, parts: [Branch], block: Block) -> Bool {
   opaque
-  network.are_right(parts) and every route in network.announced {
+  are_right(survey, parts) and every route in survey.announced {
     if block.encloses(route.block) {
       any part in parts {
         block.encloses(part.block) and part.block.contains(route.block)
@@ -197,19 +197,19 @@ proof fn starting_out(search: Search, v4: Block, v6: Block) {
   require v4.prefix_length() == 0, v6.prefix_length() == 0
   require every block: Block { v4.contains(block) or v6.contains(block) }
 
-  network = search.routing.network
-  claim are_within(network, search.routing.families, v4),
-    are_within(network, search.routing.families, v6)
+  survey = search.routing.survey
+  claim are_within(survey, search.routing.families, v4),
+    are_within(survey, search.routing.families, v6)
   claim every case: Case {
-    suffers(network, search.networks, case)
+    suffers(survey, search.networks, case)
       == (search.expects(v4, [], case) or search.expects(v6, [], case))
   }
 
-  prove every own in network.announced {
+  prove every own in survey.announced {
     if search.networks.has(own.origin) { search.announces(own.block) }
   }
 
-  prove every route in network.announced {
+  prove every route in survey.announced {
     every part in search.routing.families {
       if part.block.contains(route.block) {
         v4.contains(part.block) == v4.contains(route.block)
@@ -221,15 +221,15 @@ proof fn starting_out(search: Search, v4: Block, v6: Block) {
   }
 }
 
-proof fn going_below(network: Network, branches: [Branch], block: Block, parts: [Branch]) {
-  require are_within(network, branches, block)
+proof fn going_below(survey: Survey, branches: [Branch], block: Block, parts: [Branch]) {
+  require are_within(survey, branches, block)
   require if branches.first_where(each => each.block == block) is some(branch) {
     parts == branch.parts
   } else {
     parts == branches
   }
 
-  claim are_below(network, parts, block)
+  claim are_below(survey, parts, block)
 }
 
 proof fn even_outages_stand(
@@ -245,7 +245,7 @@ proof fn even_outages_stand(
     inner.has(each) == (block.encloses(each) and search.announces(each))
   }
 
-  require are_below(search.routing.network, parts, block)
+  require are_below(search.routing.survey, parts, block)
   require every outage: Outage {
     outages.has(outage) == (even.has(outage) or uneven.has(outage))
   }
@@ -261,7 +261,7 @@ proof fn even_outages_stand(
       == (is_listed(even, case.trouble, case.at) or is_listed(uneven, case.trouble, case.at))
     prove if is_listed(even, case.trouble, case.at) {
       not search.owns_below(block, case.address)
-        and not carries_below(search.routing.network, block, case)
+        and not carries_below(search.routing.survey, block, case)
     }
   }
 
@@ -278,10 +278,10 @@ proof fn going_into_halves(
   high: Block,
   outages: [Outage],
 ) {
-  require are_below(search.routing.network, parts, block), block.splits_into(low, high)
+  require are_below(search.routing.survey, parts, block), block.splits_into(low, high)
 
-  network = search.routing.network
-  claim are_within(network, parts, low), are_within(network, parts, high)
+  survey = search.routing.survey
+  claim are_within(survey, parts, low), are_within(survey, parts, high)
   claim every case: Case {
     search.expects_below(block, outages, case)
       == (search.expects(low, outages, case) or search.expects(high, outages, case))
@@ -292,10 +292,10 @@ proof fn going_into_halves(
     same_in_half(search, block, high, outages, case)
   }
 
-  branches_of_half(network, parts, block, low)
+  branches_of_half(survey, parts, block, low)
 
   // Its branches are too.
-  branches_of_half(network, parts, block, high)
+  branches_of_half(survey, parts, block, high)
 }
 
 proof fn between_is_in_half(block: Block, half: Block, inner: Block) {
@@ -310,13 +310,13 @@ proof fn between_is_in_half(block: Block, half: Block, inner: Block) {
   holders_nest(inner)
 }
 
-proof fn branches_of_half(network: Network, parts: [Branch], block: Block, half: Block) {
-  require are_below(network, parts, block)
+proof fn branches_of_half(survey: Survey, parts: [Branch], block: Block, half: Block) {
+  require are_below(survey, parts, block)
   require block.contains(half), half.prefix_length() == block.prefix_length() + 1
 
-  claim are_within(network, parts, half)
+  claim are_within(survey, parts, half)
 
-  prove every route in network.announced {
+  prove every route in survey.announced {
     every part in parts {
       if half.contains(route.block)
           and part.block.contains(route.block)
@@ -328,7 +328,7 @@ proof fn branches_of_half(network: Network, parts: [Branch], block: Block, half:
     between_is_in_half(block, half, route.block)
   }
 
-  prove every route in network.announced {
+  prove every route in survey.announced {
     if half.contains(route.block) { block.encloses(route.block) }
   } by {
     // What's within a half is within the block, and isn't the whole of it.

@@ -1,14 +1,14 @@
 // What it means for the tree to agree with the listings.
 part of routing
 
-pub spec fn Network.has_right_times(self, each: Accepted) -> Bool {
-  every at: Moment { each.times.has(at) == @accepts(each.route, at) }
+pub spec fn Accepted.has_right_times(self, survey: Survey) -> Bool {
+  every at: Moment { @times.has(at) == accepts(survey, @route, at) }
 }
 
 // Whether an accepted route within the block holds the address.
-pub spec fn Network.carries(self, block: Block, address: Block, at: Moment) -> Bool {
-  any route in @announced {
-    block.contains(route.block) and route.block.contains(address) and @accepts(route, at)
+pub spec fn carries(survey: Survey, block: Block, address: Block, at: Moment) -> Bool {
+  any route in survey.announced {
+    block.contains(route.block) and route.block.contains(address) and accepts(survey, route, at)
   }
 }
 
@@ -20,52 +20,52 @@ pub spec fn are_apart(parts: [Branch]) -> Bool {
   }
 }
 
-pub spec fn Network.are_right(self, parts: [Branch]) -> Bool {
-  are_apart(parts) and every part in parts { @is_right(part) }
+pub spec fn are_right(survey: Survey, parts: [Branch]) -> Bool {
+  are_apart(parts) and every part in parts { part.is_right(survey) }
 }
 
-pub spec fn Network.is_right(self, branch: Branch) -> Bool {
-  @has_right_routes(branch)
-    and @has_right_summaries(branch)
-    and every part in branch.parts { @is_right(part) }
+pub spec fn Branch.is_right(self, survey: Survey) -> Bool {
+  @has_right_routes(survey)
+    and @has_right_summaries(survey)
+    and every part in @parts { part.is_right(survey) }
 }
 
 // Each route within the branch's block is one of its own, or lies within one of its parts.
-spec fn Network.has_right_routes(self, branch: Branch) -> Bool {
-  are_apart(branch.parts)
-    and (every part in branch.parts { branch.block.encloses(part.block) })
-    and (every each in branch.routes {
-      @announced.has(each.route) and each.route.block == branch.block and @has_right_times(each)
+spec fn Branch.has_right_routes(self, survey: Survey) -> Bool {
+  are_apart(@parts)
+    and (every part in @parts { @block.encloses(part.block) })
+    and (every each in @routes {
+      survey.announced.has(each.route)
+        and each.route.block == @block
+        and each.has_right_times(survey)
     })
-    and (every route in @announced {
-      if route.block == branch.block {
-        any each in branch.routes { each.route == route }
+    and (every route in survey.announced {
+      if route.block == @block {
+        any each in @routes { each.route == route }
       }
     })
-    and (every route in @announced {
-      if branch.block.encloses(route.block) {
-        any part in branch.parts { part.block.contains(route.block) }
+    and (every route in survey.announced {
+      if @block.encloses(route.block) {
+        any part in @parts { part.block.contains(route.block) }
       }
     })
 }
 
 // This is all that a right answer needs. That the summaries are exact only matters for speed.
-spec fn Network.has_right_summaries(self, branch: Branch) -> Bool {
+spec fn Branch.has_right_summaries(self, survey: Survey) -> Bool {
   (every at: Moment {
     every address: Address {
-      if branch.everywhere.has(at) and branch.block.contains(address) {
-        @carries(branch.block, address, at)
-      }
+      if @everywhere.has(at) and @block.contains(address) { carries(survey, @block, address, at) }
     }
   })
     and (every at: Moment {
-      every route in @announced {
-        if route.block == branch.block and @accepts(route, at) { branch.everywhere.has(at) }
+      every route in survey.announced {
+        if route.block == @block and accepts(survey, route, at) { @everywhere.has(at) }
       }
     })
     and (every at: Moment {
-      every route in @announced {
-        if branch.block.contains(route.block) and @accepts(route, at) { branch.somewhere.has(at) }
+      every route in survey.announced {
+        if @block.contains(route.block) and accepts(survey, route, at) { @somewhere.has(at) }
       }
     })
 }
@@ -93,11 +93,11 @@ spec fn Branch.sums_up(self) -> Bool {
     })
 }
 
-proof fn summaries_are_right(network: Network, branch: Branch) {
-  require network.has_right_routes(branch), branch.sums_up()
-  require every part in branch.parts { network.has_right_summaries(part) }
+proof fn summaries_are_right(survey: Survey, branch: Branch) {
+  require branch.has_right_routes(survey), branch.sums_up()
+  require every part in branch.parts { part.has_right_summaries(survey) }
 
-  claim network.has_right_summaries(branch)
+  claim branch.has_right_summaries(survey)
 
   prove every part in branch.parts {
     every inner: Block {
