@@ -7,9 +7,10 @@ import io
 import settings
 import web
 import ./advice { advise }
-import ./audit { audit }
+import ./audit { audit, inside }
 import ./blocks { Block, address_spaces, any_contains }
 import ./forecast { Period }
+import ./listing { Serial }
 import ./member_report { member_report }
 import ./members { Member, parse_members }
 import ./report { report, timestamp }
@@ -19,6 +20,16 @@ import ./survey { Survey }
 // No server can fill the memory with a reply, since every call refuses one of more than 1 GiB.
 claim before web.Client.request(_, _, call) { call.max_body <= 1 << 30 }
 claim never uses web.Http except [web.Client.request]
+
+// The collector has been read to its end before the registry is asked anything.
+claim before Source.authorizations(_) { Source.announcements returned _ }
+
+// A report is of just the findings or the advice that were worked out.
+claim before report(reported, _) { last audit(_, _) returned findings and reported == findings }
+
+claim before member_report(reported, _) {
+  last advise(_, _) returned everyone and reported == everyone
+}
 
 // Reports which announced routes are valid, conflicting or uncovered, and which will lose their
 // backing as authorizations expire. Exits with 1 if any route needs attention, or with --members,
@@ -45,14 +56,81 @@ type Timeout = Duration where it > 0s, "has to be more than 0s"
 // The ways that a run can fail. Each one holds the message for the user.
 type Failure = bad_option(LogLine) | no_listing(LogLine) | output_lost(LogLine)
 
+// What a report comes to. `nothing_inside` means that the blocks given with --only were mistyped,
+// or that their routes have gone.
+type Verdict = all_clear | needs_attention | nothing_inside
+
+// ## Checking the options
+
 fn source_at(name: LogLine, address: cli.Setting, timeout: Duration) -> Source {
   url = settings.parse_url(address.setting())
     else fail Failure.bad_option("--{name} has to be an http:// or https:// URL")
   Source.new(name, url, timeout) catch e { fail Failure.bad_option("--{name}: {e}") }
 }
 
+// Returns the collector and the registry.
+fn Options.sources(self) -> (Source, Source) {
+  collector = source_at("collector", @collector, @timeout)
+  registry = source_at("registry", @registry, @timeout)
+  if @collector.text().trim_end_chars("/") == @registry.text().trim_end_chars("/") {
+    fail Failure.bad_option("--collector and --registry are the same URL")
+  }
+
+  (collector, registry)
+}
+
 fn read_members(file: cli.File) -> List<Member> {
   parse_members(io.read_text(file.path())) catch e { fail Failure.bad_option("--members: {e}") }
+}
+
+// Returns the members to report on, or none if the report is to be on routes.
+fn Options.listed_members(self) -> List<Member>? {
+  file = try @members
+  if not @only.is_empty() {
+    fail Failure.bad_option("--only can't be used with --members")
+  }
+
+  read_members(file)
+}
+
+// ## Reading the servers
+
+// A survey, and the serial that each of its listings was read to.
+data Reading { survey: Survey, collector_serial: Serial, registry_serial: Serial }
+
+fn read_servers(collector: Source, registry: Source, days: Days) -> Reading {
+  // The registry is read second. Operators authorize a route before they announce it, so an older
+  // copy of the registry could make a new route look invalid.
+  announced = collector.announcements() catch e { fail Failure.no_listing(e.message) }
+  authorized = registry.authorizations() catch e { fail Failure.no_listing(e.message) }
+
+  now = Clock.now()
+  period = Period { now, until: now + 24h * days }
+  Reading {
+    collector_serial: announced.serial,
+    registry_serial: authorized.serial,
+    survey: Survey { announced: announced.entries, authorizations: authorized.entries, period },
+  }
+}
+
+// The survey has the whole of both listings, and neither is empty, which would look like an
+// all-clear. Its period starts by the clock as it was once they'd been read.
+spec fn is_as_read(survey: Survey, days: Days) -> Bool {
+  last Source.announcements(_) returned announced
+    and survey.announced == announced.entries
+    and last Source.authorizations(_) returned authorized
+    and survey.authorizations == authorized.entries
+    and survey.announced.size > 0
+    and survey.authorizations.size > 0
+    and survey.period.until == survey.period.now + 24h * days
+    and after Source.authorizations(_) returned _ { Clock.now returned survey.period.now }
+}
+
+// ## Reporting
+
+fn Reading.heading(self) -> Text {
+  serials = "collector serial {@collector_serial}, registry serial {@registry_serial}"
+  "As of {timestamp(Moment.from_seconds(@survey.period.now.seconds()))} ({serials})"
 }
 
 // So that nobody takes the report for the whole one, its heading names any blocks that were given.
@@ -68,27 +146,52 @@ fn print_report(heading: Str, body: Str) {
   }
 }
 
-// Prints the report, and returns whether anything in it needs attention, or it has no routes.
-fn run(options: Options) -> Bool {
-  // The collector has been read to its end before the registry is asked anything.
-  claim before Source.authorizations(_) { Source.announcements returned _ }
-
-  // Routes are judged by the whole of both listings, and by the clock as it was once they'd been
-  // read.
-  claim before audit(survey, _) {
-    last Source.announcements(_) returned announced
-      and survey.announced == announced.entries
-      and last Source.authorizations(_) returned authorized
-      and survey.authorizations == authorized.entries
-      and after Source.authorizations(_) returned _ { Clock.now returned survey.period.now }
+fn report_on_routes(reading: Reading, only: [Block], days: Days) -> Verdict {
+  claim if succeeds {
+    last audit(_, _) returned findings
+      and (result is :nothing_inside) == findings.is_empty()
+      and (result is :needs_attention) == any finding in findings { finding.needs_attention() }
   }
 
-  // An empty listing would look like an all-clear.
-  claim before audit(survey, _) { survey.announced.size > 0 and survey.authorizations.size > 0 }
-
-  claim before audit(survey, _) {
-    survey.period.until == survey.period.now + 24h * options.days
+  claim if succeeds and only.is_empty() and not reading.survey.announced.is_empty() {
+    result is not :nothing_inside
   }
+
+  blocks: [Block] = if only.is_empty() { address_spaces() } else { only }
+  findings = audit(reading.survey, blocks)
+  prove if only.is_empty() and reading.survey.announced.first() is some(route) {
+    inside(reading.survey.announced, blocks).has(route)
+  }
+
+  print_report(with_blocks(reading.heading(), only), report(findings, days))
+
+  // A full report always has findings, since `Source.read` refuses an empty listing.
+  if findings.is_empty() { return :nothing_inside }
+  if findings.any(finding => finding.needs_attention()) { :needs_attention } else { :all_clear }
+}
+
+fn report_on_members(reading: Reading, members: [Member]) -> Verdict {
+  claim if succeeds {
+    last advise(_, _) returned everyone
+      and (result is :all_clear) == every each in everyone { each.is_ok() }
+  }
+
+  everyone = advise(members, reading.survey)
+  print_report(reading.heading(), member_report(everyone, reading.survey.period.now))
+  if everyone.all(each => each.is_ok()) { :all_clear } else { :needs_attention }
+}
+
+// ## The whole run
+
+fn run(options: Options) -> Verdict {
+  // A bad members file costs the servers nothing, and nor does --only with --members.
+  claim before Source.announcements(_) {
+    options.members is none or (options.only.is_empty() and read_members returned _)
+  }
+
+  // Either report goes by just what was read.
+  claim before audit(survey, _) { is_as_read(survey, options.days) }
+  claim before advise(_, survey) { is_as_read(survey, options.days) }
 
   // A route is left out only if --only is given, and it's inside none of those blocks.
   claim before audit(_, chosen) {
@@ -97,91 +200,32 @@ fn run(options: Options) -> Bool {
     }
   }
 
-  // Members are advised from the same listings and period.
-  claim before advise(_, survey) {
-    last Source.announcements(_) returned announced
-      and survey.announced == announced.entries
-      and last Source.authorizations(_) returned authorized
-      and survey.authorizations == authorized.entries
-      and after Source.authorizations(_) returned _ { Clock.now returned survey.period.now }
-  }
-
-  claim before advise(_, survey) { survey.announced.size > 0 and survey.authorizations.size > 0 }
-  claim before advise(_, survey) {
-    survey.period.until == survey.period.now + 24h * options.days
-  }
-
-  // A bad members file costs the servers nothing.
-  claim before Source.announcements(_) { options.members is none or read_members returned _ }
-
-  // Nor does --only with --members.
-  claim before Source.announcements(_) { options.members is none or options.only.is_empty() }
-
-  // Nothing is printed until then, and the answer is that of the findings that were reported.
+  // Nothing is printed until the report that was asked for is ready, and the verdict is that one's.
   claim before io.write_stdout(_) {
     if options.members is none { audit returned _ } else { advise returned _ }
   }
 
-  claim before report(reported, _) { last audit(_, _) returned findings and reported == findings }
+  claim if succeeds and options.members is none { last report_on_routes returned result }
+  claim if succeeds and options.members is not none { last report_on_members returned result }
 
-  claim before member_report(reported, _) {
-    last advise(_, _) returned everyone and reported == everyone
+  // Only a report with --only can have nothing inside.
+  claim if succeeds and result is :nothing_inside { not options.only.is_empty() }
+
+  (collector, registry) = options.sources()
+  members = options.listed_members()
+  reading = read_servers(collector, registry, options.days)
+  match members {
+    some(listed) => report_on_members(reading, listed)
+    none => report_on_routes(reading, options.only, options.days)
   }
-
-  claim if succeeds and options.members is not none {
-    last advise(_, _) returned everyone and result == any each in everyone { not each.is_ok() }
-  }
-
-  claim if succeeds and options.members is none {
-    last audit(_, _) returned findings
-      and result
-        == ((not options.only.is_empty() and findings.is_empty())
-          or any finding in findings { finding.needs_attention() })
-  }
-
-  collector = source_at("collector", options.collector, options.timeout)
-  registry = source_at("registry", options.registry, options.timeout)
-  if options.collector.text().trim_end_chars("/") == options.registry.text().trim_end_chars("/") {
-    fail Failure.bad_option("--collector and --registry are the same URL")
-  }
-
-  if options.members is not none and not options.only.is_empty() {
-    fail Failure.bad_option("--only can't be used with --members")
-  }
-
-  members = if options.members is some(file) { read_members(file) } else { none }
-
-  // The registry is read second. Operators authorize a route before they announce it, so an older
-  // copy of the registry could make a new route look invalid.
-  announced = collector.announcements() catch e { fail Failure.no_listing(e.message) }
-  authorized = registry.authorizations() catch e { fail Failure.no_listing(e.message) }
-
-  now = Clock.now()
-  period = Period { now, until: now + 24h * options.days }
-  serials = "collector serial {announced.serial}, registry serial {authorized.serial}"
-  heading = "As of {timestamp(Moment.from_seconds(now.seconds()))} ({serials})"
-  survey = Survey { announced: announced.entries, authorizations: authorized.entries, period }
-
-  if members is some(listed) {
-    everyone = advise(listed, survey)
-    print_report(heading, member_report(everyone, now))
-    return everyone.any(each => not each.is_ok())
-  }
-
-  blocks: [Block] = if options.only.is_empty() { address_spaces() } else { options.only }
-  findings = audit(survey, blocks)
-  print_report(with_blocks(heading, options.only), report(findings, options.days))
-
-  // With nothing inside, the blocks were mistyped or their routes have gone.
-  findings.is_empty() or findings.any(finding => finding.needs_attention())
 }
 
 fn main() -> u8 {
-  // A report exits with 0 exactly when it has routes and nothing in it needs attention.
-  claim if run called { (result == 0) == run returned false }
+  // A run exits with 0 exactly when its report was written, and came to an all-clear.
+  claim if run called { (result == 0) == run returned :all_clear }
 
   options = cli.read<Options>("routewatch", reject_repeats: true) catch e { return cli.report(e) }
-  needs_attention = run(options) catch failure {
+  verdict = run(options) catch failure {
     return match failure {
       :bad_option(message) => io.report(2, "routewatch: {message}")
       :no_listing(message) => io.report(3, "routewatch: {message}")
@@ -189,5 +233,8 @@ fn main() -> u8 {
     }
   }
 
-  if needs_attention { 1 } else { 0 }
+  match verdict {
+    :all_clear => 0
+    :needs_attention | :nothing_inside => 1
+  }
 }
