@@ -1,15 +1,10 @@
-#!/usr/bin/env python3
+#!/usr/bin/env -S python3 -B
 # Runs the built command, $PROGRAM, on small listings in which every authorization has a say about
 # every route. However the routes lie and the authorizations are dated, a report takes seconds.
 import itertools
-import os
-import pathlib
 import subprocess
-import sys
 
-sys.dont_write_bytecode = True
-sys.path.insert(0, str(pathlib.Path(__file__).resolve().parent.parent / "demo"))
-from servers import Listing, announcement, authorization, members_option, serve
+from harness import Listing, announcement, authorization, members_option, run, serve
 
 # The block that each network announces.
 layouts = {
@@ -36,9 +31,8 @@ for (layout, blocks), (schedule, dates) in itertools.product(layouts.items(), sc
     members = [(1 + i, f"Member {i}") for i in range(len(blocks))]
     with serve(Listing([(0, routes)]), Listing([(0, crowd)])) as options, members_option(members) as by_member:
         for report, option in {"full": [], "members'": by_member}.items():
-            command = [os.environ["PROGRAM"], *options, *option]
             try:
-                result = subprocess.run(command, capture_output=True, text=True, timeout=45)
+                result = run(*options, *option, timeout=45)
             except subprocess.TimeoutExpired:
                 too_slow.append(f"the {report} report on {layout}, whose authorizations {schedule}")
                 continue

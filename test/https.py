@@ -1,4 +1,4 @@
-#!/usr/bin/env python3
+#!/usr/bin/env -S python3 -B
 # Tests that over https, it's --timeout that says how long the built command, $PROGRAM, waits.
 import concurrent.futures
 import itertools
@@ -10,7 +10,6 @@ import subprocess
 import sys
 import time
 
-sys.dont_write_bytecode = True
 from raw_server import be_healthy, healthy_reply, read_path, run_with, says_route_is_valid
 
 if not shutil.which("openssl"):

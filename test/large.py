@@ -1,29 +1,13 @@
-#!/usr/bin/env python3
+#!/usr/bin/env -S python3 -B
 # Runs the built command, $PROGRAM, on a million routes, which is about the size of the Internet's
 # table, with and without --only, and on blocks that are crowded with authorizations.
-import os
-import pathlib
-import resource
-import subprocess
-import sys
-
-sys.dont_write_bytecode = True
-sys.path.insert(0, str(pathlib.Path(__file__).resolve().parent.parent / "demo"))
-from servers import Listing, announcement, authorization, serve
+from harness import Listing, announcement, authorization, serve, timed_report, totals_in
 
 
-def totals(collector, registry, only=(), timeout=240):
+def totals(collector, registry, timeout=240):
     with serve(collector, registry) as options:
-        command = [os.environ["PROGRAM"], *options, *(f"--only={block}" for block in only)]
-        result = subprocess.run(command, capture_output=True, text=True, timeout=timeout)
-    assert (result.returncode, result.stderr) == (1, ""), result.stderr
-    rows = result.stdout.replace(",", "").splitlines()[-6:]
-    return [[int(word) for word in row.split("  ", 1)[1].split()] for row in rows]
-
-
-def processor_time():
-    usage = resource.getrusage(resource.RUSAGE_CHILDREN)
-    return usage.ru_utime + usage.ru_stime
+        report, _ = timed_report(*options, timeout=timeout)
+    return totals_in(report)
 
 
 # Each site announces an IPv4 /23, both of its /24s, and an IPv6 /48. The /23 and the first /24 are
@@ -46,8 +30,9 @@ listings = Listing([(0, routes)]), Listing([(0, authorizations[:-20_000])], feed
 
 # Checks the totals of the first `count` sites, and returns the processor time that they took.
 def check_sites(count, only=()):
-    before = processor_time()
-    assert totals(*listings, only) == [
+    with serve(*listings) as options:
+        report, seconds = timed_report(*options, *(f"--only={block}" for block in only), timeout=240)
+    assert totals_in(report) == [
         [4 * count, 512 * count, count << 80],
         [2 * count, 512 * count, 0],
         [count, 256 * count, 0],
@@ -55,7 +40,7 @@ def check_sites(count, only=()):
         [0, count << 80],
         [256 * count // 10, 0],
     ]
-    return processor_time() - before
+    return seconds
 
 
 # --only is no slower, even if it names each of 20,000 routes.

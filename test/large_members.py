@@ -1,24 +1,9 @@
-#!/usr/bin/env python3
+#!/usr/bin/env -S python3 -B
 # Runs the built command, $PROGRAM, on a million routes, 20,000 of them from 500 members, and compares
 # the processor time of the members' report with the full one's.
 import ipaddress
-import os
-import pathlib
-import resource
-import subprocess
-import sys
 
-sys.dont_write_bytecode = True
-sys.path.insert(0, str(pathlib.Path(__file__).resolve().parent.parent / "demo"))
-from servers import Listing, announcement, authorization, day, members_option, serve
-
-
-def timed(options):
-    before = resource.getrusage(resource.RUSAGE_CHILDREN)
-    result = subprocess.run([os.environ["PROGRAM"], *options], capture_output=True, text=True, timeout=120)
-    after = resource.getrusage(resource.RUSAGE_CHILDREN)
-    assert (result.returncode, result.stderr) == (1, ""), result.stderr
-    return after.ru_utime + after.ru_stime - before.ru_utime - before.ru_stime, result.stdout
+from harness import Listing, announcement, authorization, day, members_option, serve, timed_report
 
 
 # The first few members announce a /4, which is valid until day 28 and then conflicts. All the other
@@ -54,9 +39,9 @@ def check(sharers, is_compared):
 
     with serve(Listing([(0, routes)]), Listing([(0, registry)])) as options:
         with members_option((origin, f"Member {origin}") for origin in members) as option:
-            seconds, report = timed(options + option)
+            report, seconds = timed_report(*options, *option, timeout=120)
         if is_compared:
-            full_seconds, _ = timed(options)
+            _, full_seconds = timed_report(*options, timeout=120)
             assert seconds <= full_seconds, (seconds, full_seconds)
 
     diverted = sum("diverted" in line for lines in expected.values() for line in lines)

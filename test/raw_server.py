@@ -1,10 +1,10 @@
 """Runs the built command against servers that a test controls byte by byte."""
 import contextlib
 import json
-import os
 import socketserver
-import subprocess
 import threading
+
+from harness import run
 
 ROUTE = {"block": "10.1.0.0/16", "origin": 64501}
 AUTHORIZATION = {**ROUTE, "max_length": 16,
@@ -61,9 +61,8 @@ def run_with(name, serve_connection, *options, scheme="http"):
     """Runs the command with this collector or registry. The other server is healthy."""
     other = "registry" if name == "collector" else "collector"
     with listening(serve_connection) as address, listening(be_healthy) as healthy:
-        command = [os.environ["PROGRAM"], f"--{name}", f"{scheme}://{address}/{name}",
-                   f"--{other}", f"http://{healthy}/{other}", *options]
-        return subprocess.run(command, capture_output=True, text=True, timeout=120)
+        return run(f"--{name}", f"{scheme}://{address}/{name}", f"--{other}", f"http://{healthy}/{other}",
+                   *options, timeout=120)
 
 
 def says_route_is_valid(result):

@@ -1,17 +1,11 @@
-#!/usr/bin/env python3
+#!/usr/bin/env -S python3 -B
 # Compares the built command, $PROGRAM, with a slow model on Python's ipaddress. The blocks are of
 # both families and nest at every length, which the tests' model of eight addresses doesn't reach.
 import ipaddress
-import os
-import pathlib
 import random
 import re
-import subprocess
-import sys
 
-sys.dont_write_bytecode = True
-sys.path.insert(0, str(pathlib.Path(__file__).resolve().parent.parent / "demo"))
-from servers import Listing, announcement, authorization, day, serve
+from harness import Listing, announcement, authorization, day, run, serve
 
 DAYS = 5
 
@@ -91,8 +85,7 @@ def check(rng, only_count):
     collector = Listing([(0, [announcement(str(block), origin) for block, origin in routes])])
     registry = Listing([(0, [authorization(str(block), *rest) for block, *rest in permits])])
     with serve(collector, registry) as options:
-        command = [os.environ["PROGRAM"], "--days", str(DAYS), *options, *(f"--only={block}" for block in only)]
-        result = subprocess.run(command, capture_output=True, text=True, timeout=60)
+        result = run("--days", str(DAYS), *options, *(f"--only={block}" for block in only))
 
     rows = [" ".join(line.split()) for line in result.stdout.splitlines() if re.search(r"  .*\d", line)]
     rows.remove("Totals Routes IPv4 addresses IPv6 addresses")

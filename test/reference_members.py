@@ -1,18 +1,12 @@
-#!/usr/bin/env python3
+#!/usr/bin/env -S python3 -B
 # Compares the members' report of the built command, $PROGRAM, with a slow model on Python's ipaddress.
 # The blocks are of both families, and nest at every length.
 import collections
 import ipaddress
 import itertools
-import os
-import pathlib
 import random
-import subprocess
-import sys
 
-sys.dont_write_bytecode = True
-sys.path.insert(0, str(pathlib.Path(__file__).resolve().parent.parent / "demo"))
-from servers import Listing, announcement, authorization, day, members_option, serve
+from harness import Listing, announcement, authorization, day, members_option, run, serve
 
 DAYS = 5
 MEMBERS = {"North": [4, 2], "South": [3]}
@@ -84,11 +78,11 @@ def model(routes, permits):
                 lines.add((at, 2, block.version, block, origin, 0, f"authorize or withdraw {block} AS{origin}"))
 
         for first, last in pieces:
-            for wording, run in itertools.groupby(days, lambda at: trouble(first, networks, at)):
+            for wording, stretch in itertools.groupby(days, lambda at: trouble(first, networks, at)):
                 if wording:
-                    run = list(run)
-                    until = f" until {day(run[-1] + 1)}" if run[-1] < DAYS else ""
-                    blocks = outages.setdefault((run[0], wording + until, first.version), [])
+                    stretch = list(stretch)
+                    until = f" until {day(stretch[-1] + 1)}" if stretch[-1] < DAYS else ""
+                    blocks = outages.setdefault((stretch[0], wording + until, first.version), [])
                     blocks += ipaddress.summarize_address_range(first, last)
                     lost[wording.split()[0]].add((first, last))
         for (at, text, version), blocks in outages.items():
@@ -112,7 +106,6 @@ with serve(collector, registry) as options, members_option(members) as option:
         routes, permits = generate(random.Random(seed))
         collector.snapshots = [(0, [announcement(str(block), origin) for block, origin in routes])]
         registry.snapshots = [(0, [authorization(str(block), *rest) for block, *rest in permits])]
-        command = [os.environ["PROGRAM"], "--days", str(DAYS), *options, *option]
-        result = subprocess.run(command, capture_output=True, text=True, timeout=60)
+        result = run("--days", str(DAYS), *options, *option)
         expected = model(routes, permits)
         assert (result.returncode, result.stdout.splitlines()[2:]) == expected, (seed, result, expected)

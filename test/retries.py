@@ -1,13 +1,11 @@
-#!/usr/bin/env python3
+#!/usr/bin/env -S python3 -B
 # Tests that the built command, $PROGRAM, tries a call three times and waits for its Retry-After,
 # even if the body is one that the fake servers can't send.
 import concurrent.futures
 import gzip
 import itertools
-import sys
 import time
 
-sys.dont_write_bytecode = True
 from raw_server import head, healthy_reply, read_path, run_with, says_route_is_valid
 
 BODIES = {

@@ -1,24 +1,18 @@
-#!/usr/bin/env python3
+#!/usr/bin/env -S python3 -B
 # Tests the built command, $PROGRAM, over real sockets, on the demo's network.
 import os
-import pathlib
 import subprocess
-import sys
 
-sys.dont_write_bytecode = True
-sys.path.insert(0, str(pathlib.Path(__file__).resolve().parent.parent / "demo"))
-from demo import MEMBERS, sample
-from servers import day, members_option, serve
+from harness import MEMBERS, day, members_option, run, sample, serve
 
 
-def run(*extra, stdout=subprocess.PIPE, **behavior):
+def run_demo(*extra, stdout=subprocess.PIPE, **behavior):
     with serve(*sample(), **behavior) as options:
-        command = [os.environ["PROGRAM"], *options, *extra]
-        return subprocess.run(command, stdout=stdout, stderr=subprocess.PIPE, text=True, timeout=60)
+        return run(*options, *extra, stdout=stdout)
 
 
 for compress in (False, True):
-    result = run(compress=compress)
+    result = run_demo(compress=compress)
     assert result.returncode == 1, result
     assert result.stderr == "reloading the registry, since the change after serial 40 is missing\n"
     heading, *lines = [" ".join(line.split()) for line in result.stdout.splitlines() if line]
@@ -38,21 +32,21 @@ for compress in (False, True):
         f"{day(20)} 2001:db8::/48 AS64503 valid -> uncovered no broader valid route",
     ], result.stdout
 
-    cut_short = run(compress=compress, dropped_bytes=1)
+    cut_short = run_demo(compress=compress, dropped_bytes=1)
     assert (cut_short.returncode, cut_short.stdout) == (3, ""), cut_short
 
-oversized = run(stated_length=1 << 50)
+oversized = run_demo(stated_length=1 << 50)
 assert (oversized.returncode, oversized.stdout) == (3, ""), oversized
 assert "can't read the collector: the response was too large" in oversized.stderr, oversized
 
 reader, writer = os.pipe()
 os.close(reader)
-unread = run(stdout=writer)
+unread = run_demo(stdout=writer)
 assert unread.returncode == 4 and "the report is incomplete" in unread.stderr, unread
 
 with members_option(MEMBERS) as option:
-    result = run(*option)
-    assert run(*option, stdout=writer).returncode == 4
+    result = run_demo(*option)
+    assert run_demo(*option, stdout=writer).returncode == 4
 assert result.returncode == 1, result
 assert result.stdout.splitlines()[2:] == [
     "Backbone:",
@@ -68,5 +62,5 @@ assert result.stdout.splitlines()[2:] == [
 ], result.stdout
 
 # That file has been removed by now.
-missing = run(*option)
+missing = run_demo(*option)
 assert missing.returncode == 2 and "--members" in missing.stderr, missing
