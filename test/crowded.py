@@ -4,7 +4,7 @@
 import itertools
 import subprocess
 
-from harness import Listing, announcement, authorization, members_option, run, serve
+from harness import Listing, announcement, authorization, members_option, run, serve, timed_report, totals_in
 
 # The block that each network announces.
 layouts = {
@@ -40,3 +40,20 @@ for (layout, blocks), (schedule, dates) in itertools.product(layouts.items(), sc
             assert (result.returncode, result.stderr) == (0 if "renewed" in schedule else 1, ""), result.stderr
 
 assert not too_slow, too_slow
+
+
+def totals(routes, crowd, timeout):
+    with serve(Listing([(0, routes)]), Listing([(0, crowd)])) as options:
+        report, _ = timed_report(*options, timeout=timeout)
+    return totals_in(report)
+
+
+# 500 other networks are authorized for the block, and each expires at a different time.
+routes = [announcement(f"10.1.{third}.0/24", 1) for third in range(256)]
+crowd = [authorization("10.0.0.0/8", 24, 2 + i, expires=1 + i / 20) for i in range(500)]
+assert totals(routes, crowd, timeout=240)[2] == [256, 65536, 0]
+
+# 800 networks announce the same block, as for anycast, and their authorizations expire one by one.
+routes = [announcement("192.0.2.0/24", 1 + i) for i in range(800)]
+crowd = [authorization("192.0.2.0/24", 24, 1 + i, expires=1 + i / 30) for i in range(800)]
+assert totals(routes, crowd, timeout=60)[5] == [256, 0]

@@ -1,14 +1,7 @@
 #!/usr/bin/env -S python3 -B
 # Runs the built command, $PROGRAM, on a million routes, which is about the size of the Internet's
-# table, with and without --only, and on blocks that are crowded with authorizations.
+# table, with and without --only.
 from harness import Listing, announcement, authorization, serve, timed_report, totals_in
-
-
-def totals(collector, registry, timeout=240):
-    with serve(collector, registry) as options:
-        report, _ = timed_report(*options, timeout=timeout)
-    return totals_in(report)
-
 
 # Each site announces an IPv4 /23, both of its /24s, and an IPv6 /48. The /23 and the first /24 are
 # authorized, and at every tenth site the /23's authorization expires in the period.
@@ -47,13 +40,3 @@ def check_sites(count, only=()):
 full_seconds = check_sites(sites)
 only_seconds = check_sites(5_000, [route["block"] for route in routes[:20_000]])
 assert only_seconds <= full_seconds, (only_seconds, full_seconds)
-
-# 500 other networks are authorized for the block, and each expires at a different time.
-routes = [announcement(f"10.1.{third}.0/24", 1) for third in range(256)]
-crowd = [authorization("10.0.0.0/8", 24, 2 + i, expires=1 + i / 20) for i in range(500)]
-assert totals(Listing([(0, routes)]), Listing([(0, crowd)]))[2] == [256, 65536, 0]
-
-# 800 networks announce the same block, as for anycast, and their authorizations expire one by one.
-routes = [announcement("192.0.2.0/24", 1 + i) for i in range(800)]
-crowd = [authorization("192.0.2.0/24", 24, 1 + i, expires=1 + i / 30) for i in range(800)]
-assert totals(Listing([(0, routes)]), Listing([(0, crowd)]), timeout=60)[5] == [256, 0]
