@@ -1,7 +1,6 @@
 """A collector and a registry on the loopback address, for the demo and the test scripts."""
 import contextlib
 import datetime
-import gzip
 import http.server
 import json
 import tempfile
@@ -41,42 +40,41 @@ class Listing:
         return {"session": "demo", "latest": self.latest, "changes": changes}
 
 
-@contextlib.contextmanager
-def serve(collector, registry, compress=False, dropped_bytes=0, stated_length=None):
-    """Runs both servers, and yields the options that point the command at them.
+def reply_to(path, collector, registry):
+    """Returns the body that answers a request for this path."""
+    url = urllib.parse.urlsplit(path)
+    _, name, resource = url.path.split("/")
+    listing = {"collector": collector, "registry": registry}[name]
+    if resource == "snapshot":
+        reply = listing.snapshot()
+    else:
+        reply = listing.page(int(urllib.parse.parse_qs(url.query)["after"][0]))
+    return json.dumps(reply).encode()
 
-    A response ends when the connection closes, and has no length unless there's a `stated_length`.
-    `dropped_bytes` cuts it short.
-    """
-    listings = {"collector": collector, "registry": registry}
+
+def server_options(address):
+    """Returns the options that point the command at both servers."""
+    return ["--collector", f"http://{address}/collector", "--registry", f"http://{address}/registry"]
+
+
+@contextlib.contextmanager
+def serve(collector, registry):
+    """Runs both servers, and yields their options. A response ends when the connection closes."""
 
     class Handler(http.server.BaseHTTPRequestHandler):
         def do_GET(self):
-            url = urllib.parse.urlsplit(self.path)
-            _, name, resource = url.path.split("/")
-            if resource == "snapshot":
-                reply = listings[name].snapshot()
-            else:
-                reply = listings[name].page(int(urllib.parse.parse_qs(url.query)["after"][0]))
-
-            body = json.dumps(reply).encode()
+            body = reply_to(self.path, collector, registry)
             self.send_response(200)
-            if compress:
-                body = gzip.compress(body, 1)
-                self.send_header("Content-Encoding", "gzip")
-            if stated_length:
-                self.send_header("Content-Length", stated_length)
             self.end_headers()
-            self.wfile.write(body[:len(body) - dropped_bytes])
+            self.wfile.write(body)
 
         def log_message(self, *_):
             pass
 
     with http.server.ThreadingHTTPServer(("127.0.0.1", 0), Handler) as server:
         threading.Thread(target=server.serve_forever, daemon=True).start()
-        base = f"http://127.0.0.1:{server.server_port}"
         try:
-            yield ["--collector", f"{base}/collector", "--registry", f"{base}/registry"]
+            yield server_options(f"127.0.0.1:{server.server_port}")
         finally:
             server.shutdown()
 

@@ -8,7 +8,7 @@ import sys
 # The scripts import these from here, so that none of them has to find demo/.
 sys.path.insert(0, str(pathlib.Path(__file__).resolve().parent.parent / "demo"))
 from demo import MEMBERS, sample
-from servers import Listing, announcement, authorization, day, members_option, serve
+from servers import Listing, announcement, authorization, day, members_option, reply_to, serve, server_options
 
 
 def run(*options, timeout=60, stdout=subprocess.PIPE):

@@ -4,7 +4,7 @@ import json
 import socketserver
 import threading
 
-from harness import run
+from harness import reply_to, run, server_options
 
 ROUTE = {"block": "10.1.0.0/16", "origin": 64501}
 AUTHORIZATION = {**ROUTE, "max_length": 16,
@@ -63,6 +63,19 @@ def run_with(name, serve_connection, *options, scheme="http"):
     with listening(serve_connection) as address, listening(be_healthy) as healthy:
         return run(f"--{name}", f"{scheme}://{address}/{name}", f"--{other}", f"http://{healthy}/{other}",
                    *options, timeout=120)
+
+
+def run_altered(listings, *headers, alter=lambda body: body):
+    """Runs the command on these listings, whose replies have just these headers and an altered body.
+
+    A reply ends when its connection closes.
+    """
+    def serve_connection(connection):
+        body = reply_to(read_path(connection), *listings)
+        connection.sendall(head(200, *headers) + alter(body))
+
+    with listening(serve_connection) as address:
+        return run(*server_options(address))
 
 
 def says_route_is_valid(result):

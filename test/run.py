@@ -1,18 +1,21 @@
 #!/usr/bin/env -S python3 -B
 # Tests the built command, $PROGRAM, over real sockets, on the demo's network.
+import gzip
 import os
 import subprocess
 
 from harness import MEMBERS, day, members_option, run, sample, serve
+from raw_server import run_altered
+
+GZIP = "Content-Encoding: gzip"
 
 
-def run_demo(*extra, stdout=subprocess.PIPE, **behavior):
-    with serve(*sample(), **behavior) as options:
+def run_demo(*extra, stdout=subprocess.PIPE):
+    with serve(*sample()) as options:
         return run(*options, *extra, stdout=stdout)
 
 
-for compress in (False, True):
-    result = run_demo(compress=compress)
+for result in run_demo(), run_altered(sample(), GZIP, alter=gzip.compress):
     assert result.returncode == 1, result
     assert result.stderr == "reloading the registry, since the change after serial 40 is missing\n"
     heading, *lines = [" ".join(line.split()) for line in result.stdout.splitlines() if line]
@@ -32,10 +35,11 @@ for compress in (False, True):
         f"{day(20)} 2001:db8::/48 AS64503 valid -> uncovered no broader valid route",
     ], result.stdout
 
-    cut_short = run_demo(compress=compress, dropped_bytes=1)
+for cut_short in [run_altered(sample(), alter=lambda body: body[:-1]),
+                  run_altered(sample(), GZIP, alter=lambda body: gzip.compress(body)[:-1])]:
     assert (cut_short.returncode, cut_short.stdout) == (3, ""), cut_short
 
-oversized = run_demo(stated_length=1 << 50)
+oversized = run_altered(sample(), f"Content-Length: {1 << 50}")
 assert (oversized.returncode, oversized.stdout) == (3, ""), oversized
 assert "can't read the collector: the response was too large" in oversized.stderr, oversized
 
