@@ -1,25 +1,65 @@
 # routewatch
 
-Compares the address blocks that networks announce with a registry's authorizations. It reports
-which announcements are valid, conflicting or uncovered, what will change as authorizations start and
-expire, and whether a broader valid route would still carry the traffic.
+routewatch warns a network's operators before their addresses become unreachable. It reads the routes
+that are announced from one server, the *collector*, and dated authorizations from another, the
+*registry*. It then reports which routes the registry backs, what will change as authorizations start
+and expire, and whether a broader valid route would still carry the traffic.
 
-Build it, and try it on a made-up network, which needs Python 3:
+## What the words mean
+A *route*, or *announcement*, is an address block and the *network* (the AS) that announces it. An
+*authorization* lets one network announce a block and its subdivisions, down to a stated size. It's *in
+force* from when it starts until it expires. A server's *listing* is all of its routes or authorizations.
+
+- A route is **valid** if some authorization in force holds its whole block, allows its size and names
+  its network, however many others disagree. An authorization for AS 0 names no network.
+- It's **uncovered** if no authorization in force holds its whole block. Routers still accept it.
+- Otherwise it's **conflicting**, which is what SPEC.md and RFC 6811 call invalid, and routers drop it.
+  The report says "too specific" if its network is authorized there in larger blocks only, and "wrong
+  origin" if it isn't authorized there at all.
+- It **needs attention** if it conflicts now or at any moment of the *period* that you look ahead, or if
+  it stops being valid in that period.
+
+## Running it
+Build the program, and try it on made-up listings. The demo needs Python 3, and starts its own servers.
 
     stet release -o out/routewatch
     python3 demo/demo.py out/routewatch
 
-The report lists every announcement by status, and ends with address totals. Between them are lines
-such as these:
+The demo prints three reports, and this is the first. Its dates will differ, since they count from when
+you run it. It also says on standard error that it reloaded the registry, whose feed has lost a change.
+
+    As of 2027-01-09T07:50:38Z (collector serial 8, registry serial 41)
+
+    Conflicting:
+      10.1.3.0/24  AS64500  conflicting (too specific)  carried by 10.1.0.0/16 AS64500
+
+    Uncovered:
+      192.0.2.0/24  AS64502  uncovered  no broader valid route
+
+    Valid:
+      10.1.0.0/16    AS64500  valid
+      10.1.2.0/24    AS64501  valid
+      2001:db8::/48  AS64503  valid
 
     Changes within 30 days:
-      2027-01-18T17:04:20Z  10.1.2.0/24    AS64501  valid -> conflicting (wrong origin)  carried by 10.1.0.0/16 AS64500, another network
-      2027-01-28T17:04:20Z  2001:db8::/48  AS64503  valid -> uncovered                   no broader valid route
+      2027-01-19T07:50:38Z  10.1.2.0/24    AS64501  valid -> conflicting (wrong origin)  carried by 10.1.0.0/16 AS64500, another network
+      2027-01-29T07:50:38Z  2001:db8::/48  AS64503  valid -> uncovered                   no broader valid route
 
-For your own servers, run `out/routewatch --collector URL --registry URL`. The collector lists the
-announcements. `--days N` says how far to look ahead (30 by default), and `--timeout TIME` how long
-one call may take (60s). Over https, the TLS handshake can have at most 25 s of that. No option but
-`--only` may be given more than once.
+    Totals                                   Routes  IPv4 addresses                     IPv6 addresses
+    Announced                                     5          65,792  1,208,925,819,614,629,174,706,176
+    Valid                                         3          65,536  1,208,925,819,614,629,174,706,176
+    Conflicting                                   1             256                                  0
+    Uncovered                                     1             256                                  0
+    With no valid route now                                     256                                  0
+    Losing every valid route within 30 days                       0  1,208,925,819,614,629,174,706,176
+
+For your own servers, run `out/routewatch --collector URL --registry URL`. `--days N` says how many days
+of 24 hours to look ahead (30 by default), and `--timeout TIME` how long one call may take (60s). Over
+https, the TLS handshake can have at most 25 s of that. No option but `--only` may be given more than
+once.
+
+**When you copy the program, ship the file in out/ whose name begins with `stet-tls` beside it.** Without
+that file, even a run over http exits with 101.
 
 | Exit code | Meaning |
 |-|-|
@@ -29,16 +69,12 @@ one call may take (60s). Over https, the TLS handshake can have at most 25 s of 
 | 3 | A listing couldn't be read or caught up, or was empty once it had caught up, so there's no report. |
 | 4 | The report couldn't be written. |
 
-A million routes and 700,000 authorizations took about 7 s and 550 MB. The slowest case is a block
-that many networks announce, since each is a possible fallback for the others. With 800 of them, all
-expiring in the period, the report had 320,000 lines and took 2 s.
-
 ## A report on just a few blocks
 `--only BLOCK`, which may be given several times, keeps the announcements that are *inside*: those for
 one of the blocks, or for a subdivision of one. The lists, the changes, the totals and the exit code
 are about them and their addresses. The demo prints this for `--only 10.1.2.0/24`:
 
-    As of 2027-01-08T17:04:20Z (collector serial 8, registry serial 41)
+    As of 2027-01-09T07:50:39Z (collector serial 8, registry serial 41)
     Only 10.1.2.0/24
 
     Conflicting: none
@@ -49,7 +85,7 @@ are about them and their addresses. The demo prints this for `--only 10.1.2.0/24
       10.1.2.0/24  AS64501  valid
 
     Changes within 30 days:
-      2027-01-18T17:04:20Z  10.1.2.0/24  AS64501  valid -> conflicting (wrong origin)  carried by 10.1.0.0/16 AS64500, another network
+      2027-01-19T07:50:38Z  10.1.2.0/24  AS64501  valid -> conflicting (wrong origin)  carried by 10.1.0.0/16 AS64500, another network
 
     Totals                                   Routes  IPv4 addresses  IPv6 addresses
     Announced                                     1             256               0
@@ -65,9 +101,6 @@ are about them and their addresses. The demo prints this for `--only 10.1.2.0/24
   mistyped or their routes have gone.
 - A block is IPv4 or IPv6, written as the servers write one. A bare address, bits set after the prefix,
   or `--only` together with `--members` exits with 2 before any call.
-
-Both listings are still read in full. On a million routes, a report on 20,000 of them took a quarter as
-long as the full one. Blocks that hold every route take as long as the full report.
 
 ## A report for each member
 `--members FILE` replaces the list of routes with what each member has to do, and which addresses it
@@ -89,12 +122,14 @@ been trimmed, has either of these:
 
 The demo prints this report too:
 
+    As of 2027-01-09T07:50:39Z (collector serial 8, registry serial 41)
+
     Backbone:
       now authorize or withdraw 10.1.3.0/24 AS64500
     North University:
-      2027-01-18T17:04:20Z renew 10.1.2.0/24 max 24 AS64501
-      2027-01-18T17:04:20Z 10.1.2.0/24 diverted to AS64500
-      2027-01-28T17:04:20Z renew 2001:db8::/32 max 48 AS64503
+      2027-01-19T07:50:38Z renew 10.1.2.0/24 max 24 AS64501
+      2027-01-19T07:50:38Z 10.1.2.0/24 diverted to AS64500
+      2027-01-29T07:50:38Z renew 2001:db8::/32 max 48 AS64503
     South College: ok
 
     Unreachable at some time: 0 IPv4, 0 IPv6
@@ -113,8 +148,40 @@ networks win, and then the lowest number.
 | `no routes` | The member announces nothing, so it isn't `ok`. |
 
 An outage that ends in the period is followed by `until` and the time. The totals are over all members
-and the whole period, and each counts an address once. With a million routes, 20,000 of them from 500
-members, this report took 40 to 70% as long as the full one.
+and the whole period, and each counts an address once.
+
+## Limits that could surprise you
+The first four can give exit 0 when something is wrong.
+
+- **The alarm stops once an authorization has expired.** If nothing else covers the route, it's just
+  uncovered from then on, and needs no attention.
+- **One mistyped block or network among several isn't pointed out.** `--only` is content if any of its
+  blocks has a route, and a member can be `ok` if any of its networks has one.
+- **A stranger who takes an uncovered member's traffic isn't mentioned.** If the stranger announces a
+  more specific block, the member is still `ok`, and no address counts as diverted.
+- **`--only` says nothing of addresses that depend on a broader route alone.** They may be in your block
+  and about to become unreachable, but that route isn't inside.
+- **A route that's retired during the run may be called conflicting.** That happens if the route and its
+  authorization are both removed after the collector has been read, and before the registry has.
+- **A brief failure can lose the run.** Without a `Retry-After`, a call's three tries are over in about
+  0.2 s, so a server that drops connections for one second gives exit 3. A reply that's cut short is
+  tried again only if it stated its length.
+- **A report can be old without saying so.** A listing is only compared with what the server has said in
+  this run, so there's no warning if every reply comes from a copy of the server that lags behind.
+
+## How long it takes
+On one machine, the full report on a million routes and 500,000 authorizations took 2 s and 410 MB. The
+members' report on 20,000 of those routes took under half as long. `--only` still reads both listings
+in full, and took about a fifth as long for a small part of them. These cases are much slower, and the
+first two are the slowest that we know of:
+
+- **A member's conflicting default route makes the members' report huge,** since it lists every gap
+  between the other routes. Over a million scattered routes, one such member took 3 s and 1.1 GB, and
+  ten took 12 s and 4.8 GB.
+- **Expired authorizations slow down every route beneath them.** A million routes in sixteen /8s took
+  1.5 s, but 14 s when the registry also kept a year of each /8's daily renewals.
+- **Networks that announce the same block can each carry the others' traffic.** With just 800 of them,
+  all expiring in the period, the report had 320,000 lines and took 0.7 s.
 
 ## What the servers have to answer
 Both answer two requests below their URL, in JSON. Every field is required, and others are ignored.
@@ -134,6 +201,7 @@ The collector's entries are announcements, and the registry's are authorizations
   authorization, and is refused. One or two of them are ignored.
 - A change names the whole entry that it removes. It removes and then adds, so a renewal is one
   change.
+- After a *gap*, which is any sign that a change was missed, the command loads that listing again.
 - Entries that differ only in an ignored field, such as an `id` or a `peer`, are the same entry. It's
   *doubled* once a snapshot lists it more than once, or a change adds it when it's already there, and
   it still counts once. The command doesn't guess whether a copy remains, so a change that removes a
@@ -153,18 +221,16 @@ The proofs begin once a reply has been decoded, and end before the report is wri
 those jobs are only tested.
 
 Judging a route:
-- A route is valid exactly when some authorization in force holds its whole block, allows its size and
-  names its network, whatever the others say. AS 0 names no network.
-- It's uncovered exactly when no authorization in force holds its whole block. Otherwise it conflicts,
-  and is "too specific" exactly when one that does hold the block names its network.
+- A route is called valid, uncovered, "too specific" or "wrong origin" exactly when it is so, as those
+  words are defined above.
 - A route that isn't valid is "carried by" another exactly when some announced route holds its whole
   block and is valid at that moment. The most specific is chosen.
 - Every route is judged once, by the whole of both listings. With `--only`, every route inside is, and
   no other.
 - Each change that's forecast follows from the listings, and none in the period is left out, however
   brief.
-- A route needs attention exactly when it conflicts now or at some moment of the period, or stops
-  being valid in it. So there are no false alarms.
+- A route is found to need attention exactly when it does, as that's defined above. So there are no
+  false alarms.
 
 The full report's totals:
 - Each of the six address totals, in IPv4 and in IPv6, is what you'd get by asking the listings about
@@ -202,11 +268,12 @@ The command:
 - It never judges an empty listing.
 - It starts on the listings only once any members file has been read and accepted, and never with
   both `--only` and `--members`.
-- Once a report is written, the exit code is 0 exactly when none of its routes needs attention and,
-  with `--only`, there's at least one. With `--members`, it's 0 exactly when the report calls every
-  member `ok`.
+- Once a report is written, the exit code is 0 exactly when it has a route and none of its routes needs
+  attention. Without `--only`, it always has a route. With `--members`, the code is 0 exactly when the
+  report calls every member `ok`.
 
 ## What's only tested
+These are tested, and not proved:
 - That a healthy server's listing is accepted, and that a gap is mended if a reload can mend it. The
   proofs about reading would also hold of a program that always gave up.
 - That a growing feed is followed for ten more rounds and no further, and what the warning says.
@@ -230,10 +297,9 @@ The command:
   exits with.
 
 The judging, the totals and the members' lines are also compared with two independent models on
-generated networks. The command runs against fake servers that fail, stall and lose changes, and over
+generated listings. The command runs against fake servers that fail, stall and lose changes, and over
 real sockets, by http and https.
 
-## What can't be checked
-A listing is only compared with what the server has said in this run. If the snapshot and every page
-that's read come from a copy of the server that lags behind, the report may be as old as that
-copy, with no warning. NOTES.md says which of two sessions is taken to be the newer.
+To check all of this, run `stet prove --thorough` and then `stet test --thorough --scripts`. The scripts
+need `--thorough`, since test/large_members.py times out on the quicker build that they get without it.
+NOTES.md has the rules that must always hold, and the finer ones that this page leaves out.
