@@ -64,7 +64,7 @@ that file, even a run over http exits with 101.
 | Exit code | Meaning |
 |-|-|
 | 0 | No route needs attention. Some may be uncovered. With `--members`, every member is `ok`. With `--only`, some route is inside, and none of those needs attention. |
-| 1 | A route is conflicting, or will become so or stop being valid in the period. With `--members`, some member isn't `ok`. With `--only`, that route is inside, or no route is. |
+| 1 | A route needs attention. With `--members`, some member isn't `ok`. With `--only`, that route is inside, or no route is. |
 | 2 | The command line or the members file is wrong, or the same URL is given twice, apart from slashes at the end. |
 | 3 | A listing couldn't be read or caught up, or was empty once it had caught up, so there's no report. |
 | 4 | The report couldn't be written. |
@@ -172,8 +172,8 @@ The first four can give exit 0 when something is wrong.
 ## How long it takes
 On one machine, the full report on a million routes and 500,000 authorizations took 2 s and 410 MB. The
 members' report on 20,000 of those routes took under half as long. `--only` still reads both listings
-in full, and took about a fifth as long for a small part of them. These cases are much slower, and the
-first two are the slowest that we know of:
+in full, and took about a fifth as long for a small part of them. Three cases are slow for their size, and
+the first two are the slowest that we know of:
 
 - **A member's conflicting default route makes the members' report huge,** since it lists every gap
   between the other routes. Over a million scattered routes, one such member took 3 s and 1.1 GB, and
