@@ -132,6 +132,13 @@ fn tally(findings: [Finding], group: Group) -> Tally {
   claim result.is_of(group, findings)
 
   blocks = findings.filter_map(each => if group.has(each) { each.route.block } else { none })
+  prove every family: Family {
+    all_addresses(family).count(address => any_has(blocks, family, address))
+      == count_in(group, findings, family)
+  } by {
+    blocks_count_as_the_group(blocks, group, findings, family)
+  }
+
   Tally { routes: blocks.size, addresses: count_addresses(blocks) }
 }
 

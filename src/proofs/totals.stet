@@ -100,6 +100,24 @@ proof fn sizes_count_the_addresses(blocks: [Block], separate: [Block], family: F
   }
 }
 
+proof fn blocks_count_as_the_group(
+  blocks: [Block],
+  group: Group,
+  findings: [Finding],
+  family: Family,
+) {
+  require every block: Block {
+    blocks.has(block) == any each in findings { group.has(each) and each.route.block == block }
+  }
+
+  claim all_addresses(family).count(address => any_has(blocks, family, address))
+    == count_in(group, findings, family)
+
+  prove every address in all_addresses(family) {
+    any_has(blocks, family, address) == group.holds(findings, family, address)
+  }
+}
+
 // ## Why the last two totals can be subtractions
 
 proof fn taking_a_part_away(part: Group, whole: Group, findings: [Finding], family: Family) {
